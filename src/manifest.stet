@@ -1,0 +1,53 @@
+// What a region's folder holds, and how that differs from what it should hold.
+import bytes { Bytes }
+
+// Times and owners are left out, since reading or restoring a file would change some of them.
+pub type Item =
+  | folder(mode: Int)
+  | file(mode: Int, size: Int, sha256: [u8; 32])
+  | link(target: List<u8>)
+  | special  // a named pipe, a socket or a device
+  | unread   // it couldn't be read, or was plainly different without reading it
+
+// The keys are paths from the top of the sandbox, such as alps and alps/tiles/1.
+pub data Manifest { items: Map<Text, Item> = Map() }
+
+pub Manifest is Bytes { is_saved = true }
+
+pub data Differences { added: List<Text> = [], changed: List<Text> = [], missing: List<Text> = [] }
+
+pub fn compare(expected: Manifest, found: Manifest) -> Differences {
+  // Nothing that was loaded can be lost or altered unnoticed, and nothing else is called damage.
+  claim every path: Text {
+    result.missing.has(path) == (expected.items.has(path) and not found.items.has(path))
+  }
+
+  claim every path: Text {
+    result.changed.has(path)
+      == (expected.items.has(path)
+        and found.items.has(path)
+        and found.items[path] != expected.items[path])
+  }
+
+  // What's removed as a stray is everything that wasn't loaded, and never a part of the region.
+  claim every path: Text {
+    result.added.has(path) == (found.items.has(path) and not expected.items.has(path))
+  }
+
+  var added = List<Text>(), changed = List<Text>(), missing = List<Text>()
+  for path, item in expected.items {
+    match found.items.get(path) {
+      none => missing.push(path)
+      some(actual) => if actual != item { changed.push(path) }
+    }
+  }
+
+  for path, _ in found.items {
+    if not expected.items.has(path) { added.push(path) }
+  }
+
+  Differences { added, changed, missing }
+}
+
+// Strays can just be removed, but only the region's command can bring back what it loaded.
+pub fn Differences.needs_reload(self) -> Bool { not (@changed.is_empty() and @missing.is_empty()) }
