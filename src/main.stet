@@ -3,6 +3,7 @@ import cli
 import io
 import settings
 import ./pool { Pool }
+import ./status
 
 // Lends sandbox folders, loaded with map regions, to sample runs.
 data Options {
@@ -21,7 +22,7 @@ const own_failure: u8 = 125
 fn perform(top: Path, action: Action) -> u8 {
   opened = Pool.open(top)
   match action {
-    :status => for number in 1..=opened.config.sandboxes { Console.print("{number} free") }
+    :status => io.with_stdout(add => add(status.format(opened.look())))
   }
 
   0

@@ -2,8 +2,11 @@
 import io
 import json
 import ./config { Config }
+import ./layout { Layout }
+import ./record { Record }
+import ./sandbox { Sandbox }
 
-pub type Pool { top: Path, pub readonly config: Config }
+pub type Pool { pub readonly layout: Layout, pub readonly config: Config }
 
 data BadConfig { file: Text, cause: json.Error }
 
@@ -12,10 +15,28 @@ BadConfig is Shown {
 }
 
 pub fn Pool.open(top: Path) -> Pool {
-  file: Path = "{top}/pool.json"
+  layout = Layout { top }
+  file = layout.config()
   declared = config.parse(io.read(file)) catch json.Error(cause) {
     fail BadConfig { file: file.display(), cause }
   }
 
-  Pool { top, config: declared }
+  io.make_folders(layout.state())
+  Pool { layout, config: declared }
+}
+
+pub data Sighting { number: Int, is_free: Bool, record: Record }
+
+// Says what each sandbox is doing right now.
+pub fn Pool.look(self) -> List<Sighting> {
+  _survey = io.lock(@layout.survey_lock())
+  var seen = List<Sighting>()
+  for number in 1..=@config.sandboxes {
+    seen.push(match Sandbox.try_lock(@layout, number) {
+      some(free) => Sighting { number, is_free: true, record: free.record }
+      none => Sighting { number, is_free: false, record: record.read(@layout.record(number)) }
+    })
+  }
+
+  seen
 }

@@ -1,0 +1,28 @@
+// What's saved about a sandbox between runs.
+import io
+import json { Json }
+import ./plan { Loaded }
+
+pub data Run { sample: Text }
+
+// A state other than `clean` is saved before the contents can change. So whoever locks a sandbox
+// and finds one knows that its last borrower died.
+pub type State = clean | changing | lent(Run)
+
+pub data Record { state: State, regions: List<Loaded> }
+
+pub Record is Json { is_saved = true }
+
+// All that a sandbox holds can be loaded again, so a damaged record just vouches for nothing.
+pub fn read(file: Path) -> Record {
+  saved = io.read(file) catch io.Error { reason: :missing, .. } {
+    return Record { state: :clean, regions: [] }
+  }
+
+  json.decode_saved<Record>(saved) catch json.Error(e) {
+    Log.line("sandpool: {file.display()} is damaged, so its sandbox will be emptied: {e}")
+    Record { state: :changing, regions: [] }
+  }
+}
+
+pub fn Record.save(self, file: Path) { io.save(file, json.encode(self)) }
