@@ -2,6 +2,7 @@
 import cli
 import io
 import settings
+import ./loan
 import ./pool { Pool }
 import ./status
 
@@ -12,16 +13,31 @@ data Options {
 }
 
 type Action =
-  | status  // list the sandboxes
+  | run(program: Text, arguments: cli.Rest, RunOptions)  // run a sample in a sandbox
+  | status                                               // list the sandboxes
+
+data RunOptions {
+  name: Text?,      // the sample's name in reports (default: its command line)
+  wait: Duration?,  // give up if no sandbox is free for this long
+}
 
 Options is cli.Cli { pool as "--pool FOLDER", command as "COMMAND" }
+RunOptions is cli.Cli { name as "--name NAME", wait as "--wait DURATION" }
 
-// As with env and timeout, this code is unlikely to be mistaken for a sample's own.
+// As with env and timeout, these codes are unlikely to be mistaken for a sample's own.
+const none_free: u8 = 124
 const own_failure: u8 = 125
+
+fn RunOptions.request(self, program: Str, arguments: [Text]) -> loan.Request {
+  command_line = ([copy program] + arguments).join(" ")
+  loan.Request { sample: @name else command_line, program, arguments, wait: @wait else forever }
+}
 
 fn perform(top: Path, action: Action) -> u8 {
   opened = Pool.open(top)
   match action {
+    :run(program, arguments, options) =>
+      return loan.run_sample(opened, options.request(program, arguments.texts()))
     :status => io.with_stdout(add => add(status.format(opened.look())))
   }
 
@@ -30,9 +46,10 @@ fn perform(top: Path, action: Action) -> u8 {
 
 fn main() -> u8 {
   options = cli.read<Options>("sandpool") catch e { return cli.report(e) }
-  {
-    perform(options.pool?.path() else settings.path("SANDPOOL") else "pool", options.command)
-  } catch e {
-    io.report(own_failure, "sandpool: {e}")
+  perform(
+    options.pool?.path() else settings.path("SANDPOOL") else "pool",
+    options.command,
+  ) catch e {
+    io.report(if e is pool.NoneFree(_) { none_free } else { own_failure }, "sandpool: {e}")
   }
 }

@@ -1,11 +1,8 @@
 // These tests run the real main on a simulated machine.
-import server/scenarios { CommandResult, run_command, write_file }
+import server/scenarios { CommandResult, run_command, start_command, wait, write_file }
+import ./world { pool_json }
 
-const pool_json = `{"sandboxes": 2, "regions": []}`
-
-fn with_pool(scene: fn()) {
-  scenarios.run(main, autostart: false, files: [("pool/pool.json", pool_json)], scene)
-}
+fn with_pool(scene: fn()) { world.with_pool(main, scene) }
 
 test "the pool is named by --pool, or else by SANDPOOL" with scenarios {
   with_pool(() => {
@@ -26,5 +23,26 @@ test "a mistake in pool.json is pointed out" with scenarios {
       exit_code: 125,
       stderr: "sandpool: \"pool/pool.json\": \"sandboxes\": must be at least 1\n",
     }
+  })
+}
+
+test "a sample runs in a sandbox, and its exit code is passed on" with scenarios {
+  with_pool(() => {
+    expect run_command("run sample where exit=3")
+      == CommandResult { exit_code: 3, stdout: "/here/pool/sandboxes/1\n" }
+  })
+}
+
+test "simultaneous runs get different sandboxes, or wait for one" with scenarios {
+  with_pool(() => {
+    _ = start_command("run --name slow sample sleep=60")
+    wait(1s)
+    _ = start_command("run sample sleep=10")
+    wait(1s)
+    expect run_command("status").stdout.lines()[1..]
+      == ["1        lent to slow", "2        lent to sample sleep=10"]
+    expect run_command("run --wait 2s sample")
+      == CommandResult { exit_code: 124, stderr: "sandpool: no sandbox is free\n" }
+    expect run_command("run sample where").stdout == "/here/pool/sandboxes/2\n"
   })
 }

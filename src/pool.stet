@@ -1,6 +1,7 @@
 // A pool is a folder that holds pool.json, the sandboxes and what's known about them.
 import io
 import json
+import tasks
 import ./config { Config }
 import ./layout { Layout }
 import ./record { Record }
@@ -39,4 +40,34 @@ pub fn Pool.look(self) -> List<Sighting> {
   }
 
   seen
+}
+
+// The system can't wait for whichever of several locks comes first, so a run has to poll.
+const poll_interval = 100ms
+
+pub data NoneFree {}
+
+NoneFree is Shown {
+  fn text(self) -> LogLine { "no sandbox is free" }
+}
+
+// Locks a free sandbox. If there's none, it waits for one, for up to `wait`.
+pub fn Pool.borrow(self, wait: Duration) -> Sandbox {
+  started = Clock.monotonic()
+  loop {
+    if @lock_first() is some(sandbox) { return sandbox }
+
+    time_left = wait - (Clock.monotonic() - started)
+    if time_left <= 0s { fail NoneFree {} }
+    _ = tasks.sleep(min(poll_interval, time_left))
+  }
+}
+
+fn Pool.lock_first(self) -> Sandbox? {
+  _survey = io.lock(@layout.survey_lock())
+  for number in 1..=@config.sandboxes {
+    if Sandbox.try_lock(@layout, number) is some(sandbox) { return sandbox }
+  }
+
+  none
 }
