@@ -1,11 +1,14 @@
 // One run of a sample, from borrowing a sandbox to giving it back.
 import io
+import ./plan { Plan }
 import ./pool { Pool }
 import ./processes
 import ./record { Run }
+import ./sandbox { LoadFailed }
 
 pub data Request {
   sample: Text,  // its name in reports
+  regions: List<Text>,
   program: Text,
   arguments: List<Text>,
   wait: Duration,
@@ -13,7 +16,13 @@ pub data Request {
 
 // Returns the sample's exit code.
 pub fn run_sample(pool: Pool, request: Request) -> u8 {
-  var sandbox = pool.borrow(request.wait)
+  wanted = pool.config.select(request.regions)
+  var sandbox = pool.borrow(wanted, request.wait)
+  sandbox.prepare(Plan.of(sandbox.record.regions, wanted)) catch LoadFailed(e) {
+    sandbox.mark_clean()
+    fail e
+  }
+
   exit_code = sandbox.lend(
     Run { sample: request.sample },
     request.program,

@@ -17,12 +17,16 @@ type Action =
   | status                                               // list the sandboxes
 
 data RunOptions {
-  name: Text?,      // the sample's name in reports (default: its command line)
-  wait: Duration?,  // give up if no sandbox is free for this long
+  regions: List<Text>,  // a region that the sample needs; repeat it for several
+  name: Text?,          // the sample's name in reports (default: its command line)
+  wait: Duration?,      // give up if no sandbox is free for this long
 }
 
 Options is cli.Cli { pool as "--pool FOLDER", command as "COMMAND" }
-RunOptions is cli.Cli { name as "--name NAME", wait as "--wait DURATION" }
+
+RunOptions is cli.Cli {
+  regions as "-r --region NAME", name as "--name NAME", wait as "--wait DURATION"
+}
 
 // As with env and timeout, these codes are unlikely to be mistaken for a sample's own.
 const none_free: u8 = 124
@@ -30,7 +34,13 @@ const own_failure: u8 = 125
 
 fn RunOptions.request(self, program: Str, arguments: [Text]) -> loan.Request {
   command_line = ([copy program] + arguments).join(" ")
-  loan.Request { sample: @name else command_line, program, arguments, wait: @wait else forever }
+  loan.Request {
+    sample: @name else command_line,
+    regions: @regions,
+    program,
+    arguments,
+    wait: @wait else forever,
+  }
 }
 
 fn perform(top: Path, action: Action) -> u8 {

@@ -1,6 +1,6 @@
 // These tests run the real main on a simulated machine.
-import server/scenarios { CommandResult, run_command, start_command, wait, write_file }
-import ./world { pool_json }
+import server/scenarios { CommandResult, remove_file, run_command, start_command, wait, write_file }
+import ./world { loads, pool_json, pristine }
 
 fn with_pool(scene: fn()) { world.with_pool(main, scene) }
 
@@ -44,5 +44,67 @@ test "simultaneous runs get different sandboxes, or wait for one" with scenarios
     expect run_command("run --wait 2s sample")
       == CommandResult { exit_code: 124, stderr: "sandpool: no sandbox is free\n" }
     expect run_command("run sample where").stdout == "/here/pool/sandboxes/2\n"
+  })
+}
+
+fn sandbox_for(regions: Str) -> Text {
+  run_command("run {regions} sample where").stdout.trim().trim_prefix("/here/pool/sandboxes/")
+}
+
+test "only what differs is loaded or removed" with scenarios {
+  with_pool(() => {
+    expect run_command("run -r rome -r oslo sample show").stdout == pristine(["oslo", "rome"])
+    expect run_command("run -r alps -r rome sample show").stdout == pristine(["alps", "rome"])
+    expect run_command("run -r alps -r rome sample show").stdout == pristine(["alps", "rome"])
+    expect loads() == "oslo rome alps"
+  })
+}
+
+test "the sandbox with the lowest declared cost is chosen" with scenarios {
+  with_pool(() => {
+    expect sandbox_for("-r alps -r oslo") == "1"
+    expect sandbox_for("-r oslo") == "2"  // Loading oslo costs 20, and removing alps 30.
+    expect sandbox_for("-r alps") == "1"
+    expect sandbox_for("-r rome") == "2"
+    expect sandbox_for("-r rome -r alps") == "1"
+  })
+}
+
+test "a cheaper sandbox isn't waited for if another is free" with scenarios {
+  with_pool(() => {
+    _ = start_command("run -r alps sample sleep=60")
+    wait(5s)
+    expect sandbox_for("-r alps") == "2"
+  })
+}
+
+test "a region is loaded again once its command has changed" with scenarios {
+  with_pool(() => {
+    expect sandbox_for("-r alps -r oslo") == "1"
+    write_file("pool/pool.json", pool_json.replace(`oslo", "load": "fetch`, `oslo", "load": "get`))
+    expect run_command("run -r alps -r oslo sample show").stdout == pristine(["alps", "oslo"])
+    expect loads() == "alps oslo oslo"
+  })
+}
+
+test "after a failed load, the sample doesn't run and no part of the region stays" with scenarios {
+  with_pool(() => {
+    expect sandbox_for("-r alps") == "1"
+    write_file("offline", "")
+    expect run_command("run -r alps -r oslo sample show") == CommandResult {
+      exit_code: 125,
+      stderr: "sandpool: loading oslo failed with exit code 7\n",
+    }
+
+    expect run_command("status").stdout.lines()[1] == "1        free   alps"
+    remove_file("offline")
+    expect run_command("run -r alps sample show").stdout == pristine(["alps"])
+  })
+}
+
+test "a region that isn't declared is refused" with scenarios {
+  with_pool(() => {
+    expect run_command("run -r mars sample show")
+      == CommandResult { exit_code: 125, stderr: "sandpool: pool.json has no region named mars\n" }
   })
 }

@@ -2,8 +2,9 @@
 import io
 import json
 import tasks
-import ./config { Config }
+import ./config { Config, Region }
 import ./layout { Layout }
+import ./plan { Offer, Plan }
 import ./record { Record }
 import ./sandbox { Sandbox }
 
@@ -51,11 +52,11 @@ NoneFree is Shown {
   fn text(self) -> LogLine { "no sandbox is free" }
 }
 
-// Locks a free sandbox. If there's none, it waits for one, for up to `wait`.
-pub fn Pool.borrow(self, wait: Duration) -> Sandbox {
+// Locks the free sandbox that's cheapest to prepare. If none is free, it waits for up to `wait`.
+pub fn Pool.borrow(self, wanted: [Region], wait: Duration) -> Sandbox {
   started = Clock.monotonic()
   loop {
-    if @lock_first() is some(sandbox) { return sandbox }
+    if @lock_cheapest(wanted) is some(sandbox) { return sandbox }
 
     time_left = wait - (Clock.monotonic() - started)
     if time_left <= 0s { fail NoneFree {} }
@@ -63,11 +64,24 @@ pub fn Pool.borrow(self, wait: Duration) -> Sandbox {
   }
 }
 
-fn Pool.lock_first(self) -> Sandbox? {
+fn Pool.lock_cheapest(self, wanted: [Region]) -> Sandbox? {
+  // Nobody locks a sandbox without the survey's lock, so those that are found free stay free.
   _survey = io.lock(@layout.survey_lock())
+  var offers = List<Offer>()
   for number in 1..=@config.sandboxes {
-    if Sandbox.try_lock(@layout, number) is some(sandbox) { return sandbox }
+    if Sandbox.try_lock(@layout, number) is some(free) { offers.push(@offer(free, wanted)) }
   }
 
-  none
+  chosen = try plan.cheapest(offers)
+  Sandbox.try_lock(@layout, chosen.number)
+}
+
+fn Pool.offer(self, free: Sandbox, wanted: [Region]) -> Offer {
+  changes = Plan.of(free.record.regions, wanted)
+  Offer {
+    number: free.number,
+    seconds: changes.seconds(@config.regions),
+    removals: changes.remove.size,
+    is_abandoned: free.record.state is not :clean,
+  }
 }

@@ -3,7 +3,10 @@
 import exec
 import io
 import unix
+import ./config { Region }
+import ./erasing { erase }
 import ./layout { Layout }
+import ./plan { Loaded, Plan }
 import ./processes { Launch }
 import ./record { Record, Run, State }
 
@@ -25,9 +28,61 @@ fn lock_if_free(path: Path) -> io.Lock? {
   io.lock(path, 0s) catch io.Error { reason: :busy, .. } { none }
 }
 
+pub data LoadFailed { region: Text, exit_code: u8 }
+
+LoadFailed is Shown {
+  fn text(self) -> LogLine { "loading {@region} failed with exit code {@exit_code}" }
+}
+
+// If a region fails to load, those that were loaded before it are kept.
+pub fn Sandbox.prepare(edit self, plan: Plan) {
+  io.make_folders(@layout.sandbox(@number))
+
+  // The record drops a region before its files go, so that it never lists one that isn't whole.
+  @record.regions.retain(loaded => not plan.remove.has(loaded))
+  @save_state(:changing)
+  @erase_unlisted()
+  for region in plan.load { @load(region) }
+}
+
+fn Sandbox.load(edit self, region: Region) {
+  @open().make_folders(region.name, durable: false)
+  folder: Path = "{@layout.sandbox(@number)}/{region.name}"
+  launch = Launch {
+    program: "sh",
+    // Standard output is for the sample alone.
+    arguments: ["-c", "exec >&2; {region.load}"],
+    folder: folder.any_links(),
+    variables: [@pool_variable(), exec.Variable { name: "SANDPOOL_REGION", value: region.name }],
+    input: :discard,
+  }
+
+  exit_code = processes.run(launch, @layout.processes_lock(@number))
+  if exit_code == 0 {
+    @record.regions.push(Loaded { name: region.name, load: region.load })
+    @save_state(:changing)
+  }
+
+  @erase_unlisted()
+  if exit_code != 0 { fail LoadFailed { region: region.name, exit_code } }
+}
+
+fn Sandbox.open(self) -> io.Folder {
+  io.Folder.open_to_edit(@layout.sandboxes()).subfolder("{@number}")
+}
+
+// Returns the names at the top of the sandbox that aren't regions in its record.
+fn Sandbox.unlisted(self) -> List<Text> {
+  @open().list_names().filter(name => not @record.regions.any(loaded => loaded.name == name))
+}
+
+fn Sandbox.erase_unlisted(self) {
+  folder = @open()
+  for name in @unlisted() { erase(folder, name) }
+}
+
 // Runs a sample here, and returns its exit code once all of its processes are gone.
 pub fn Sandbox.lend(edit self, run: Run, program: Str, arguments: [Text]) -> u8 {
-  io.make_folders(@layout.sandbox(@number))
   @save_state(:lent(run))
 
   // The sample has a process group of its own, so reading the terminal would suspend it.
@@ -52,8 +107,11 @@ fn Sandbox.pool_variable(self) -> exec.Variable {
   exec.Variable { name: "SANDPOOL", value: io.real_path(@layout.top) }
 }
 
-// After this, the next borrower takes the contents on trust.
-pub fn Sandbox.mark_clean(edit self) { @save_state(:clean) }
+// After this, the next borrower takes the contents on trust, so they have to be on the disk first.
+pub fn Sandbox.mark_clean(edit self) {
+  io.sync_tree(@layout.sandbox(@number))
+  @save_state(:clean)
+}
 
 fn Sandbox.save_state(edit self, state: State) {
   @record.state = state

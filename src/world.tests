@@ -1,18 +1,58 @@
 // A simulated machine with a pool on it, and stand-ins for the programs that sandpool starts.
 import io
 import tasks
-import server/scenarios
+import server/scenarios { read_file }
 
-pub const pool_json = `{"sandboxes": 2, "regions": []}`
+pub const pool_json = """
+  \{"sandboxes": 2, "regions": [
+    \{"name": "alps", "load": "fetch", "load_seconds": 90, "remove_seconds": 30},
+    \{"name": "oslo", "load": "fetch", "load_seconds": 20, "remove_seconds": 1},
+    \{"name": "rome", "load": "fetch", "load_seconds": 40, "remove_seconds": 2}
+  ]}
+  """
 
 pub fn with_pool(main: concurrent fn() -> u8, scene: fn()) {
   scenarios.run(
     main,
     autostart: false,
-    files: [("pool/pool.json", pool_json)],
-    other_programs: _ => sample() catch e { io.report(99, "{e}") },
+    files: [("pool/pool.json", pool_json), ("loads", "")],
+    other_programs: play,
     scene,
   )
+}
+
+// The regions that have been loaded so far, in order.
+pub fn loads() -> Text {
+  (read_file("loads") else panic("it's made at the start")).trim()
+}
+
+fn play(program: Str) -> u8 {
+  (if program == "sh" { loader() } else { sample() }) catch e { io.report(99, "{program}: {e}") }
+}
+
+// Takes two seconds, and fails halfway if there's a file named offline.
+fn loader() -> u8 {
+  region = Env.get("SANDPOOL_REGION") else panic("a loader is told its region")
+  io.make_folders("tiles", durable: false)
+  io.save("tiles/1", "{region}", durable: false)
+  _ = tasks.sleep(2s)
+  if io.exists("/here/offline") { return 7 }
+
+  io.save("index", "1", durable: false)
+  io.update("/here/loads", before => concat([before else [], "{region} "]))
+  0
+}
+
+// What a sample's `show` prints in a sandbox that has just these regions, as they were loaded.
+pub fn pristine(regions: [Str]) -> Text {
+  regions.map(name => "{name}/\n{name}/index 1\n{name}/tiles/\n{name}/tiles/1 {name}\n").join("")
+}
+
+fn show() {
+  for entry in io.walk(".", _ => true) {
+    is_file = entry.stat.kind is :file
+    Console.print(if is_file { "{entry.name} {io.read_text(entry.path)}" } else { "{entry.name}/" })
+  }
 }
 
 // Each argument is a step, such as sleep=5 or exit=3.
@@ -21,6 +61,7 @@ fn sample() -> u8 {
     (verb, operand) = "{step}".cut('=')
     match (verb, operand) {
       ("where", none) => Console.print(io.real_path("."))
+      ("show", none) => show()
       ("sleep", some(seconds)) => _ = tasks.sleep(1s * (seconds.to_int() else panic("no number")))
       ("exit", some(code)) => return u8(code.to_int() else panic("no number"))
       else => panic("unknown step {step}")
