@@ -21,7 +21,7 @@ pub fn erase(sandbox: io.Folder, path: Str) {
 }
 
 // Gives the owner all rights to a folder, and returns the mode that it had.
-pub fn open_up(top: io.Folder, path: Str) -> Int {
+fn open_up(top: io.Folder, path: Str) -> Int {
   found = file_details.metadata_in(top, path) else fail top.error(path, :missing)
   if (found.mode & owner_rights) != owner_rights {
     file_details.set_metadata(top, path, mode: found.mode | owner_rights)

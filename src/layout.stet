@@ -8,6 +8,8 @@ pub fn Layout.sandboxes(self) -> Path { "{@top}/sandboxes" }
 pub fn Layout.sandbox(self, number: Int) -> Path { "{@top}/sandboxes/{number}" }
 pub fn Layout.state(self) -> Path { "{@top}/state" }
 pub fn Layout.record(self, number: Int) -> Path { "{@top}/state/{number}.json" }
+pub fn Layout.manifests(self, number: Int) -> Path { "{@top}/state/{number}.manifests" }
+pub fn Layout.manifest(self, number: Int, region: Str) -> Path { "{@manifests(number)}/{region}" }
 
 // Held while sandboxes are tried, so that one run's tries don't make a sandbox look busy to
 // another.

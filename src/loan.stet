@@ -1,10 +1,11 @@
 // One run of a sample, from borrowing a sandbox to giving it back.
 import io
+import ./config { Region }
 import ./plan { Plan }
 import ./pool { Pool }
 import ./processes
 import ./record { Run }
-import ./sandbox { LoadFailed }
+import ./sandbox { LoadFailed, Sandbox }
 
 pub data Request {
   sample: Text,  // its name in reports
@@ -18,11 +19,7 @@ pub data Request {
 pub fn run_sample(pool: Pool, request: Request) -> u8 {
   wanted = pool.config.select(request.regions)
   var sandbox = pool.borrow(wanted, request.wait)
-  sandbox.prepare(Plan.of(sandbox.record.regions, wanted)) catch LoadFailed(e) {
-    sandbox.mark_clean()
-    fail e
-  }
-
+  stock(edit sandbox, wanted)
   exit_code = sandbox.lend(
     Run { sample: request.sample },
     request.program,
@@ -31,6 +28,31 @@ pub fn run_sample(pool: Pool, request: Request) -> u8 {
     io.report(e.exit_code(), "sandpool: {e}")
   }
 
-  sandbox.mark_clean()
+  // The sample's result stands even if this fails, and no later sample gets the damage.
+  take_back(edit sandbox, wanted) catch e {
+    Log.line("sandpool: couldn't repair sandbox {sandbox.number}: {e}")
+  }
+
   exit_code
+}
+
+// Leaves exactly these regions in the sandbox.
+fn stock(edit sandbox: Sandbox, wanted: [Region]) {
+  sandbox.prepare(Plan.of(sandbox.record.regions, wanted)) catch LoadFailed(e) {
+    sandbox.mark_clean()
+    fail e
+  }
+}
+
+fn take_back(edit sandbox: Sandbox, wanted: [Region]) {
+  found = sandbox.verify()
+  mess = found.differences
+  if not mess.is_empty() {
+    Log.line(
+      "sandpool: repairing a mess: {mess.added.size} added, {mess.changed.size} changed, {mess.missing.size} missing"
+    )
+  }
+
+  if not found.spoiled.is_empty() { stock(edit sandbox, wanted) }
+  sandbox.mark_clean()
 }

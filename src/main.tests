@@ -1,5 +1,7 @@
 // These tests run the real main on a simulated machine.
-import server/scenarios { CommandResult, remove_file, run_command, start_command, wait, write_file }
+import server/scenarios {
+  CommandResult, read_file, remove_file, run_command, start_command, wait, write_file,
+}
 import ./world { loads, pool_json, pristine }
 
 fn with_pool(scene: fn()) { world.with_pool(main, scene) }
@@ -106,5 +108,65 @@ test "a region that isn't declared is refused" with scenarios {
   with_pool(() => {
     expect run_command("run -r mars sample show")
       == CommandResult { exit_code: 125, stderr: "sandpool: pool.json has no region named mars\n" }
+  })
+}
+
+test "strays are removed on return, and nothing is reloaded for them" with scenarios {
+  with_pool(() => {
+    expect run_command("run -r alps sample write=out write=alps/tiles/2 exit=1") == CommandResult {
+      exit_code: 1,
+      stderr: "sandpool: repairing a mess: 2 added, 0 changed, 0 missing\n",
+    }
+
+    expect read_file("pool/sandboxes/1/out") is none
+    expect run_command("run -r alps sample show") == CommandResult { stdout: pristine(["alps"]) }
+    expect loads() == "alps"
+  })
+}
+
+test "a damaged region is reloaded on return, and the others aren't" with scenarios {
+  steps = each(
+    "write=oslo/tiles/1",
+    "remove=oslo/index",
+    "remove=oslo",
+    "remove=oslo write=oslo",
+    "write=oslo/tiles/2 forbid=oslo/tiles",
+  )
+  with_pool(() => {
+    expect run_command("run -r alps -r oslo sample {steps}").exit_code == 0
+    expect loads() == "alps oslo oslo"
+    expect run_command("run -r alps -r oslo sample show")
+      == CommandResult { stdout: pristine(["alps", "oslo"]) }
+    expect loads() == "alps oslo oslo"
+  })
+}
+
+test "a folder that's replaced by a link is restored, and the link isn't followed" with scenarios {
+  path = each("/here/pool/sandboxes/1", "/here/pool/sandboxes/1/alps", "alps/tiles")
+  with_pool(() => {
+    write_file("home/thesis", "years of work")
+    expect run_command("run -r alps sample remove={path} link={path}").exit_code == 0
+    expect run_command("run -r alps sample where show").stdout
+      == "/here/pool/sandboxes/1\n{pristine(["alps"])}"
+    expect loads() == "alps alps"
+    expect read_file("home/thesis") == "years of work"
+  })
+}
+
+test "a region whose manifest is lost is reloaded" with scenarios {
+  step = each("remove", "write")
+  with_pool(() => {
+    expect run_command("run -r alps sample {step}=/here/pool/state/1.manifests/alps")
+      == CommandResult {}
+    expect loads() == "alps alps"
+  })
+}
+
+test "if a reload fails, the sample's exit code stands and the region is dropped" with scenarios {
+  with_pool(() => {
+    result = run_command("run -r alps -r oslo sample remove=oslo/index write=/here/offline exit=3")
+    expect result.exit_code == 3
+    expect result.stderr.ends_with("repair sandbox 1: loading oslo failed with exit code 7\n")
+    expect run_command("status").stdout.lines()[1] == "1        free   alps"
   })
 }

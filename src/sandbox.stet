@@ -1,9 +1,12 @@
 // A sandbox that this process has locked. The system releases the locks however their holders end,
 // so none is ever stale.
+import bytes
 import exec
 import io
 import unix
 import ./config { Region }
+import ./contents
+import ./damage { Damage }
 import ./erasing { erase }
 import ./layout { Layout }
 import ./plan { Loaded, Plan }
@@ -36,7 +39,7 @@ LoadFailed is Shown {
 
 // If a region fails to load, those that were loaded before it are kept.
 pub fn Sandbox.prepare(edit self, plan: Plan) {
-  io.make_folders(@layout.sandbox(@number))
+  _ = damage.restore_folder(io.Folder.open_or_create(@layout.sandboxes()), "{@number}")
 
   // The record drops a region before its files go, so that it never lists one that isn't whole.
   @record.regions.retain(loaded => not plan.remove.has(loaded))
@@ -59,6 +62,9 @@ fn Sandbox.load(edit self, region: Region) {
 
   exit_code = processes.run(launch, @layout.processes_lock(@number))
   if exit_code == 0 {
+    manifest = contents.describe(@open(), region.name)
+    io.make_folders(@layout.manifests(@number))
+    io.save(@layout.manifest(@number, region.name), bytes.encode(manifest))
     @record.regions.push(Loaded { name: region.name, load: region.load })
     @save_state(:changing)
   }
@@ -71,14 +77,22 @@ fn Sandbox.open(self) -> io.Folder {
   io.Folder.open_to_edit(@layout.sandboxes()).subfolder("{@number}")
 }
 
-// Returns the names at the top of the sandbox that aren't regions in its record.
-fn Sandbox.unlisted(self) -> List<Text> {
-  @open().list_names().filter(name => not @record.regions.any(loaded => loaded.name == name))
-}
-
 fn Sandbox.erase_unlisted(self) {
   folder = @open()
-  for name in @unlisted() { erase(folder, name) }
+  for name in damage.unlisted(folder, @record.regions) { erase(folder, name) }
+}
+
+// Compares the contents with their manifests, and removes all that doesn't match, including the
+// whole of a damaged region.
+pub fn Sandbox.verify(edit self) -> Damage {
+  found = damage.inspect(@layout, @number, @record.regions)
+
+  // Nothing is saved until there's room again, since the sample may have filled the disk.
+  folder = @open()
+  for path in found.strays + found.spoiled { erase(folder, path) }
+  @record.regions.retain(loaded => not found.spoiled.has(loaded.name))
+  @save_state(:changing)
+  found
 }
 
 // Runs a sample here, and returns its exit code once all of its processes are gone.

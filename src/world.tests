@@ -1,5 +1,7 @@
 // A simulated machine with a pool on it, and stand-ins for the programs that sandpool starts.
+import file_details
 import io
+import system
 import tasks
 import server/scenarios { read_file }
 
@@ -62,6 +64,10 @@ fn sample() -> u8 {
     match (verb, operand) {
       ("where", none) => Console.print(io.real_path("."))
       ("show", none) => show()
+      ("write", some(path)) => io.save(system.any_path(path), "junk", durable: false)
+      ("remove", some(path)) => io.remove_tree(system.any_path(path), durable: false)
+      ("forbid", some(path)) => file_details.chmod(system.any_path(path), 0)
+      ("link", some(path)) => file_details.make_symlink("/here/home", system.any_path(path))
       ("sleep", some(seconds)) => _ = tasks.sleep(1s * (seconds.to_int() else panic("no number")))
       ("exit", some(code)) => return u8(code.to_int() else panic("no number"))
       else => panic("unknown step {step}")

@@ -1,0 +1,71 @@
+// Compares a whole sandbox with its manifests.
+import bytes
+import file_details
+import io
+import ./contents
+import ./layout { Layout }
+import ./manifest { Differences, Manifest }
+import ./plan { Loaded }
+
+pub data Damage {
+  differences: Differences = Differences {},
+  spoiled: List<Text> = [],  // the regions that have to be loaded again
+  strays: List<Text> = [],   // what has to be removed from the other regions, or from beside them
+}
+
+const sandbox_mode = 0o755
+
+// A sample may even have removed or replaced the sandbox's own folder, so that's put back first.
+pub fn inspect(layout: Layout, number: Int, regions: [Loaded]) -> Damage {
+  var damage = Damage {}
+  parent = io.Folder.open_or_create(layout.sandboxes())
+  if restore_folder(parent, "{number}") { damage.differences.changed.push(".") }
+
+  sandbox = parent.subfolder("{number}")
+  damage.add(Differences { added: unlisted(sandbox, regions) })
+  for loaded in regions {
+    expected = read_manifest(layout.manifest(number, loaded.name)) else {
+      damage.spoiled.push(loaded.name)
+      continue
+    }
+
+    found = manifest.compare(expected, contents.examine(sandbox, loaded.name, expected))
+    if found.needs_reload() { damage.spoiled.push(loaded.name) }
+    damage.add(found)
+  }
+
+  damage
+}
+
+fn Damage.add(edit self, found: Differences) {
+  if not found.needs_reload() { @strays.extend(found.added) }
+  @differences.added.extend(found.added)
+  @differences.changed.extend(found.changed)
+  @differences.missing.extend(found.missing)
+}
+
+// Returns the names at the top of a sandbox that aren't among its regions.
+pub fn unlisted(sandbox: io.Folder, regions: [Loaded]) -> List<Text> {
+  sandbox.list_names().filter(name => not regions.any(loaded => loaded.name == name))
+}
+
+// Makes `name` a folder with a sandbox's mode, and returns whether that took any change.
+pub fn restore_folder(parent: io.Folder, name: Str) -> Bool {
+  found = file_details.metadata_in(parent, name)
+  is_folder = found?.kind == :folder
+  if is_folder and found?.mode == sandbox_mode { return false }
+
+  if not is_folder {
+    parent.remove(name)
+    parent.make_folders(name)
+  }
+
+  file_details.set_metadata(parent, name, mode: sandbox_mode)
+  true
+}
+
+// Returns none if the manifest is lost or damaged, so that nothing vouches for its region.
+fn read_manifest(file: Path) -> Manifest? {
+  saved = io.read(file) catch io.Error { reason: :missing, .. } { return none }
+  bytes.try_decode<Manifest>(saved)
+}
