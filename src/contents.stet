@@ -12,6 +12,7 @@ import ./manifest { Item, Manifest }
 // Describes the region's folder `name` and everything in it.
 pub fn describe(sandbox: io.Folder, name: Str) -> Manifest {
   found = scan(sandbox, name, (_, _) => true)
+  if not found.items.has(name) { fail sandbox.error(name, :missing) }
   for path, item in found.items {
     if item is :unread { fail sandbox.error(path, :denied) }
   }
@@ -21,12 +22,18 @@ pub fn describe(sandbox: io.Folder, name: Str) -> Manifest {
 
 // Like `describe`, but doesn't look into what's plainly not as expected, which could be huge.
 pub fn examine(sandbox: io.Folder, name: Str, expected: Manifest) -> Manifest {
-  scan(sandbox, name, (path, metadata) => match expected.items.get(path) {
-    some(:file(_, size, _)) => metadata.kind is :file and metadata.size == size
-    some(:folder(_)) => metadata.kind is :folder
-    some(:link(_) | :special) => metadata.kind is not :file | :folder
-    some(:unread) | none => false
+  scan(sandbox, name, (path, metadata) => {
+    expected.items.get(path) is some(item) and could_be(item, metadata)
   })
+}
+
+fn could_be(item: Item, metadata: unix.Metadata) -> Bool {
+  match item {
+    :file(_, size, _) => metadata.kind is :file and metadata.size == size
+    :folder(_) => metadata.kind is :folder
+    :link(_) | :special => metadata.kind is not :file | :folder
+    :unread => false
+  }
 }
 
 data UnhashedFile { path: Text, mode: Int, size: Int }

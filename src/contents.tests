@@ -72,3 +72,7 @@ test "a region that can't be read gets no manifest" {
   file_details.set_metadata(sandbox, "alps/index", mode: 0)
   expect describe(sandbox, "alps") fails io.Error { reason: :denied, .. }
 }
+
+test "a region whose folder is gone gets no manifest" {
+  expect describe(loaded_sandbox(), "oslo") fails io.Error { reason: :missing, .. }
+}

@@ -49,6 +49,15 @@ pub fn unlisted(sandbox: io.Folder, regions: [Loaded]) -> List<Text> {
   sandbox.list_names().filter(name => not regions.any(loaded => loaded.name == name))
 }
 
+// A quick look at an idle sandbox, which notices that someone has cleared it out by hand.
+pub fn has_just_these(layout: Layout, number: Int, regions: [Loaded]) -> Bool {
+  names = io.Folder.open_to_read(layout.sandboxes()).list_names("{number}") catch e {
+    return e.reason is :missing and regions.is_empty()
+  }
+
+  Set.of(names) == Set.of(regions.map(loaded => Text(loaded.name)))
+}
+
 // Makes `name` a folder with a sandbox's mode, and returns whether that took any change.
 pub fn restore_folder(parent: io.Folder, name: Str) -> Bool {
   found = file_details.metadata_in(parent, name)

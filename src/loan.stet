@@ -38,6 +38,9 @@ pub fn run_sample(pool: Pool, request: Request) -> u8 {
 
 // Leaves exactly these regions in the sandbox.
 fn stock(edit sandbox: Sandbox, wanted: [Region]) {
+  proved require sandbox.is_trusted
+  claim sandbox.is_trusted
+
   sandbox.prepare(Plan.of(sandbox.record.regions, wanted)) catch LoadFailed(e) {
     sandbox.mark_clean()
     fail e

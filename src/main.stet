@@ -60,6 +60,6 @@ fn main() -> u8 {
     options.pool?.path() else settings.path("SANDPOOL") else "pool",
     options.command,
   ) catch e {
-    io.report(if e is pool.NoneFree(_) { none_free } else { own_failure }, "sandpool: {e}")
+    io.report(if e is pool.NoSandbox(:all_busy) { none_free } else { own_failure }, "sandpool: {e}")
   }
 }

@@ -1,6 +1,6 @@
 // These tests run the real main on a simulated machine.
 import server/scenarios {
-  CommandResult, read_file, remove_file, run_command, start_command, wait, write_file,
+  CommandResult, read_file, main_host, remove_file, run_command, start_command, wait, write_file,
 }
 import ./world { loads, pool_json, pristine }
 
@@ -168,5 +168,69 @@ test "if a reload fails, the sample's exit code stands and the region is dropped
     expect result.exit_code == 3
     expect result.stderr.ends_with("repair sandbox 1: loading oslo failed with exit code 7\n")
     expect run_command("status").stdout.lines()[1] == "1        free   alps"
+  })
+}
+
+const verifying_first = "sandpool: verifying sandbox 1, which wasn't left clean\n"
+
+// Runs a sample with these steps, and kills its sandpool before it can return the sandbox.
+fn abandon(regions: Str, steps: Str) {
+  borrower = start_command("run --name doomed {regions} sample {steps} sleep=3600")
+  wait(10s)
+  borrower.signal(:kill)
+  wait(1s)
+}
+
+test "an abandoned sandbox is verified, and its intact regions are kept" with scenarios {
+  with_pool(() => {
+    abandon("-r alps -r oslo", "write=out write=oslo/index")
+    expect run_command("status").stdout.contains("abandoned by doomed")
+    expect run_command("run -r alps -r oslo sample show")
+      == CommandResult { stdout: pristine(["alps", "oslo"]), stderr: verifying_first }
+    expect loads() == "alps oslo oslo"
+  })
+}
+
+test "an abandoned sandbox that turns out dearer isn't chosen" with scenarios {
+  with_pool(() => {
+    abandon("-r alps -r oslo", "write=alps/index")
+    expect sandbox_for("-r alps") == "2"
+    expect run_command("status").stdout.lines()[1] == "1        free   oslo"
+  })
+}
+
+test "a sandbox that was abandoned while loading loses the partial region" with scenarios {
+  with_pool(() => {
+    borrower = start_command("run -r alps -r oslo sample")
+    wait(3s)
+    borrower.signal(:kill)
+    wait(1s)
+    expect run_command("run -r alps sample show").stdout == pristine(["alps"])
+    expect loads() == "alps"
+  })
+}
+
+test "a sandbox that was cleared out by hand is noticed" with scenarios {
+  with_pool(() => {
+    expect sandbox_for("-r alps") == "1"
+    expect run_command("where remove=pool/sandboxes", program: "sample").exit_code == 0
+    expect run_command("run -r alps sample show")
+      == CommandResult { stdout: pristine(["alps"]), stderr: verifying_first }
+  })
+}
+
+test "a sandbox that can't be repaired is passed over" with scenarios {
+  with_pool(() => {
+    for number in ["1", "2"] {
+      write_file("pool/sandboxes/{number}/remote/thesis", "years of work")
+    }
+
+    main_host().edit_disk(disk => disk.mount("pool/sandboxes/1/remote"))
+    expect sandbox_for("") == "2"
+
+    write_file("pool/pool.json", pool_json.replace(`"sandboxes": 2`, `"sandboxes": 1`))
+    result = run_command("run sample")
+    expect result.exit_code == 125 and result.stderr.ends_with("no sandbox could be repaired\n")
+    expect read_file("pool/sandboxes/1/remote/thesis") == "years of work"
   })
 }

@@ -61,7 +61,7 @@ pub fn Plan.seconds(self, declared: [Region]) -> Int {
 }
 
 // A sandbox that nobody is using, and what it would take to prepare it.
-pub data Offer { number: Int, seconds: Int, removals: Size, is_abandoned: Bool }
+pub data Offer { number: Int, seconds: Int, removals: Size, needs_verifying: Bool }
 
 // Of equally cheap sandboxes, it prefers the one that loses the fewest regions, and then one that
 // needs no verifying.
@@ -71,5 +71,5 @@ pub fn cheapest(offers: [Offer]) -> Offer? {
     offers.has(chosen) and every offer in offers { chosen.seconds <= offer.seconds }
   }
 
-  offers.min_by(offer => (offer.seconds, offer.removals, offer.is_abandoned, offer.number))
+  offers.min_by(offer => (offer.seconds, offer.removals, offer.needs_verifying, offer.number))
 }

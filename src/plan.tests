@@ -31,11 +31,13 @@ test "the largest costs add up" {
 }
 
 test "ties go to the fewest removals, then to a trusted sandbox, then to the lowest number" {
-  first = Offer { number: 1, seconds: 5, removals: 0, is_abandoned: false }
+  first = Offer { number: 1, seconds: 5, removals: 0, needs_verifying: false }
   second = Offer { ..first, number: 2 }
   expect cheapest([second, first]) == first
-  expect cheapest([Offer { ..first, is_abandoned: true }, second]) == second
-  expect cheapest([Offer { ..first, removals: 1 }, Offer { ..second, is_abandoned: true }])?.number
-    == 2
+  expect cheapest([Offer { ..first, needs_verifying: true }, second]) == second
+  expect cheapest([
+    Offer { ..first, removals: 1 },
+    Offer { ..second, needs_verifying: true },
+  ])?.number == 2
   expect cheapest([first, Offer { ..second, seconds: 4, removals: 9 }])?.number == 2
 }

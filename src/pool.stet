@@ -46,29 +46,56 @@ pub fn Pool.look(self) -> List<Sighting> {
 // The system can't wait for whichever of several locks comes first, so a run has to poll.
 const poll_interval = 100ms
 
-pub data NoneFree {}
+pub type NoSandbox = all_busy | all_unusable
 
-NoneFree is Shown {
-  fn text(self) -> LogLine { "no sandbox is free" }
+NoSandbox is Shown {
+  fn text(self) -> LogLine {
+    match self {
+      :all_busy => "no sandbox is free"
+      :all_unusable => "no sandbox could be repaired"
+    }
+  }
 }
 
 // Locks the free sandbox that's cheapest to prepare. If none is free, it waits for up to `wait`.
 pub fn Pool.borrow(self, wanted: [Region], wait: Duration) -> Sandbox {
-  started = Clock.monotonic()
-  loop {
-    if @lock_cheapest(wanted) is some(sandbox) { return sandbox }
+  claim if succeeds { result.is_trusted }
 
-    time_left = wait - (Clock.monotonic() - started)
-    if time_left <= 0s { fail NoneFree {} }
-    _ = tasks.sleep(min(poll_interval, time_left))
+  started = Clock.monotonic()
+  var unusable = Set<Int>()
+  while unusable.size < @config.sandboxes {
+    var chosen = @lock_cheapest(wanted, unusable) else {
+      time_left = wait - (Clock.monotonic() - started)
+      if time_left <= 0s { fail NoSandbox.all_busy }
+      _ = tasks.sleep(min(poll_interval, time_left))
+      continue
+    }
+
+    if chosen.is_trusted { return chosen }
+
+    // Verifying may cost it some regions, so it has to compete again afterward.
+    recover(edit chosen) catch e {
+      Log.line("sandpool: passing over sandbox {chosen.number}, which can't be repaired: {e}")
+      unusable.add(chosen.number)
+    }
   }
+
+  fail NoSandbox.all_unusable
 }
 
-fn Pool.lock_cheapest(self, wanted: [Region]) -> Sandbox? {
+// Its damaged regions aren't reloaded, since the next borrower may not want them.
+fn recover(edit abandoned: Sandbox) {
+  Log.line("sandpool: verifying sandbox {abandoned.number}, which wasn't left clean")
+  _ = abandoned.verify()
+  abandoned.mark_clean()
+}
+
+fn Pool.lock_cheapest(self, wanted: [Region], skipped: Set<Int>) -> Sandbox? {
   // Nobody locks a sandbox without the survey's lock, so those that are found free stay free.
   _survey = io.lock(@layout.survey_lock())
   var offers = List<Offer>()
   for number in 1..=@config.sandboxes {
+    if skipped.has(number) { continue }
     if Sandbox.try_lock(@layout, number) is some(free) { offers.push(@offer(free, wanted)) }
   }
 
@@ -82,6 +109,6 @@ fn Pool.offer(self, free: Sandbox, wanted: [Region]) -> Offer {
     number: free.number,
     seconds: changes.seconds(@config.regions),
     removals: changes.remove.size,
-    is_abandoned: free.record.state is not :clean,
+    needs_verifying: not free.is_trusted,
   }
 }

@@ -18,13 +18,21 @@ pub unique type Sandbox {
   lock: io.Lock,
   pub readonly number: Int,
   pub readonly record: Record,
+  // Whether the contents are known to be what the record lists.
+  pub readonly is_trusted: Bool,
 }
 
 // Returns none if the sandbox has a borrower, or any process of its last borrower's is still alive.
 pub fn Sandbox.try_lock(layout: Layout, number: Int) -> Sandbox? {
+  claim if succeeds and result is some(locked) and locked.is_trusted {
+    locked.record.state is :clean
+  }
+
   lock = try lock_if_free(layout.borrower_lock(number))
   _processes = try lock_if_free(layout.processes_lock(number))
-  Sandbox { layout, lock, number, record: record.read(layout.record(number)) }
+  saved = record.read(layout.record(number))
+  is_trusted = saved.state is :clean and damage.has_just_these(layout, number, saved.regions)
+  Sandbox { layout, lock, number, record: saved, is_trusted }
 }
 
 fn lock_if_free(path: Path) -> io.Lock? {
@@ -39,6 +47,9 @@ LoadFailed is Shown {
 
 // If a region fails to load, those that were loaded before it are kept.
 pub fn Sandbox.prepare(edit self, plan: Plan) {
+  proved require @is_trusted
+  claim @is_trusted
+
   _ = damage.restore_folder(io.Folder.open_or_create(@layout.sandboxes()), "{@number}")
 
   // The record drops a region before its files go, so that it never lists one that isn't whole.
@@ -85,6 +96,8 @@ fn Sandbox.erase_unlisted(self) {
 // Compares the contents with their manifests, and removes all that doesn't match, including the
 // whole of a damaged region.
 pub fn Sandbox.verify(edit self) -> Damage {
+  claim if succeeds { @is_trusted and damage.inspect returned _ }
+
   found = damage.inspect(@layout, @number, @record.regions)
 
   // Nothing is saved until there's room again, since the sample may have filled the disk.
@@ -92,11 +105,16 @@ pub fn Sandbox.verify(edit self) -> Damage {
   for path in found.strays + found.spoiled { erase(folder, path) }
   @record.regions.retain(loaded => not found.spoiled.has(loaded.name))
   @save_state(:changing)
+  @is_trusted = true
   found
 }
 
 // Runs a sample here, and returns its exit code once all of its processes are gone.
 pub fn Sandbox.lend(edit self, run: Run, program: Str, arguments: [Text]) -> u8 {
+  proved require @is_trusted
+  claim not @is_trusted
+
+  @is_trusted = false
   @save_state(:lent(run))
 
   // The sample has a process group of its own, so reading the terminal would suspend it.
@@ -123,6 +141,8 @@ fn Sandbox.pool_variable(self) -> exec.Variable {
 
 // After this, the next borrower takes the contents on trust, so they have to be on the disk first.
 pub fn Sandbox.mark_clean(edit self) {
+  proved require @is_trusted
+
   io.sync_tree(@layout.sandbox(@number))
   @save_state(:clean)
 }
