@@ -3,15 +3,14 @@ import io
 import ./config { Region }
 import ./plan { Plan }
 import ./pool { Pool }
-import ./processes
+import ./processes { CannotStart, Ending }
 import ./record { Run }
-import ./sandbox { LoadFailed, Sandbox }
+import ./sandbox { LoadFailed, Sample, Sandbox }
 
 pub data Request {
-  sample: Text,  // its name in reports
+  name: Text,  // the sample's name in reports
+  sample: Sample,
   regions: List<Text>,
-  program: Text,
-  arguments: List<Text>,
   wait: Duration,
 }
 
@@ -20,12 +19,8 @@ pub fn run_sample(pool: Pool, request: Request) -> u8 {
   wanted = pool.config.select(request.regions)
   var sandbox = pool.borrow(wanted, request.wait)
   stock(edit sandbox, wanted)
-  exit_code = sandbox.lend(
-    Run { sample: request.sample },
-    request.program,
-    request.arguments,
-  ) catch processes.CannotStart(e) {
-    io.report(e.exit_code(), "sandpool: {e}")
+  ending = sandbox.lend(Run { sample: request.name }, request.sample) catch CannotStart(e) {
+    Ending { exit_code: io.report(e.exit_code(), "sandpool: {e}") }
   }
 
   // The sample's result stands even if this fails, and no later sample gets the damage.
@@ -33,7 +28,7 @@ pub fn run_sample(pool: Pool, request: Request) -> u8 {
     Log.line("sandpool: couldn't repair sandbox {sandbox.number}: {e}")
   }
 
-  exit_code
+  ending.exit_code
 }
 
 // Leaves exactly these regions in the sandbox.

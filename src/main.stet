@@ -2,8 +2,12 @@
 import cli
 import io
 import settings
+import sockets
+import tasks
 import ./loan
 import ./pool { Pool }
+import ./processes
+import ./sandbox { Sample }
 import ./status
 
 // Lends sandbox folders, loaded with map regions, to sample runs.
@@ -20,25 +24,30 @@ data RunOptions {
   regions: List<Text>,  // a region that the sample needs; repeat it for several
   name: Text?,          // the sample's name in reports (default: its command line)
   wait: Duration?,      // give up if no sandbox is free for this long
+  linger: Duration?,    // stop the processes that outlive the sample by this long
 }
 
 Options is cli.Cli { pool as "--pool FOLDER", command as "COMMAND" }
 
 RunOptions is cli.Cli {
-  regions as "-r --region NAME", name as "--name NAME", wait as "--wait DURATION"
+  regions as "-r --region NAME",
+  name as "--name NAME",
+  wait as "--wait DURATION",
+  linger as "--linger DURATION"
 }
 
 // As with env and timeout, these codes are unlikely to be mistaken for a sample's own.
 const none_free: u8 = 124
 const own_failure: u8 = 125
 
+const time_to_stop = processes.grace * 2
+
 fn RunOptions.request(self, program: Str, arguments: [Text]) -> loan.Request {
   command_line = ([copy program] + arguments).join(" ")
   loan.Request {
-    sample: @name else command_line,
+    name: @name else command_line,
+    sample: Sample { program, arguments, linger: @linger else forever },
     regions: @regions,
-    program,
-    arguments,
     wait: @wait else forever,
   }
 }
@@ -56,10 +65,16 @@ fn perform(top: Path, action: Action) -> u8 {
 
 fn main() -> u8 {
   options = cli.read<Options>("sandpool") catch e { return cli.report(e) }
-  perform(
-    options.pool?.path() else settings.path("SANDPOOL") else "pool",
-    options.command,
-  ) catch e {
-    io.report(if e is pool.NoSandbox(:all_busy) { none_free } else { own_failure }, "sandpool: {e}")
-  }
+  top: Path = options.pool?.path() else settings.path("SANDPOOL") else "pool"
+
+  // A signal cancels the work, which stops the sample and leaves its sandbox to be verified later.
+  (exit_code, received) = sockets.until_signal([:int, :term, :hup, :quit], time_to_stop, () => {
+    perform(top, options.command) catch e {
+      if not tasks.is_canceled() { Log.line("sandpool: {e}") }
+      if e is pool.NoSandbox(:all_busy) { none_free } else { own_failure }
+    }
+  })
+
+  if received is some(signal) { Signals.exit_with_signal(signal) }
+  exit_code
 }

@@ -234,3 +234,25 @@ test "a sandbox that can't be repaired is passed over" with scenarios {
     expect read_file("pool/sandboxes/1/remote/thesis") == "years of work"
   })
 }
+
+test "a signal stops the sample, and leaves its sandbox to be verified" with scenarios {
+  with_pool(() => {
+    borrower = start_command("run -r alps sample write=out sleep=3600")
+    wait(10s)
+    borrower.signal(:term)
+    expect borrower.wait_for_exit(5s) == 143 and borrower.stderr() == ""
+    expect run_command("run -r alps sample show")
+      == CommandResult { stdout: pristine(["alps"]), stderr: verifying_first }
+  })
+}
+
+test "a signal ends the wait for a sandbox" with scenarios {
+  with_pool(() => {
+    for _ in 0..2 { _ = start_command("run sample sleep=3600") }
+    wait(5s)
+    waiter = start_command("run sample where")
+    wait(5s)
+    waiter.signal(:int)
+    expect waiter.wait_for_exit(1s) == 130 and waiter.stdout() == ""
+  })
+}

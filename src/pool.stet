@@ -5,6 +5,7 @@ import tasks
 import ./config { Config, Region }
 import ./layout { Layout }
 import ./plan { Offer, Plan }
+import ./processes { Interrupted }
 import ./record { Record }
 import ./sandbox { Sandbox }
 
@@ -67,7 +68,7 @@ pub fn Pool.borrow(self, wanted: [Region], wait: Duration) -> Sandbox {
     var chosen = @lock_cheapest(wanted, unusable) else {
       time_left = wait - (Clock.monotonic() - started)
       if time_left <= 0s { fail NoSandbox.all_busy }
-      _ = tasks.sleep(min(poll_interval, time_left))
+      if tasks.sleep(min(poll_interval, time_left)) is not :woke { fail Interrupted {} }
       continue
     }
 
@@ -75,6 +76,7 @@ pub fn Pool.borrow(self, wanted: [Region], wait: Duration) -> Sandbox {
 
     // Verifying may cost it some regions, so it has to compete again afterward.
     recover(edit chosen) catch e {
+      if tasks.is_canceled() { fail Interrupted {} }
       Log.line("sandpool: passing over sandbox {chosen.number}, which can't be repaired: {e}")
       unusable.add(chosen.number)
     }

@@ -3,9 +3,17 @@
 import exec
 import io
 import system
+import tasks
+import unix
 
 // Scripts redirect the low descriptors for their own use.
 const lock_descriptor = 100
+
+// How long a process has between SIGTERM and SIGKILL.
+pub const grace = 3s
+
+// How often to look whether a command has exited and left other processes behind.
+const watch_interval = 250ms
 
 pub data Launch {
   program: Text,
@@ -13,6 +21,16 @@ pub data Launch {
   folder: Path,
   variables: List<exec.Variable>,
   input: exec.Stdio,
+  linger: Duration,  // how long its processes may outlive it before they're stopped
+}
+
+// The exit code is as a shell gives it.
+pub data Ending { exit_code: u8, left_processes: Bool = false }
+
+pub data Interrupted {}
+
+Interrupted is Shown {
+  fn text(self) -> LogLine { "interrupted" }
 }
 
 pub data CannotStart { program: Text, reason: system.FsError? }
@@ -31,24 +49,54 @@ pub fn CannotStart.exit_code(self) -> u8 {
   if @reason is some(:missing) { 127 } else { 126 }
 }
 
-// Returns the command's exit code as a shell gives it, once all of its processes are gone.
+// Returns once all of the command's processes are gone.
 //
 // The command runs as a tree, whose supervisor holds the lock at `lock_path` until every descendant
 // has ended, even one that closed its descriptors or began a new session. If this program is
 // killed, the supervisor kills them all first. The descendants inherit the lock too, in case it's
 // the supervisor that's killed.
-pub fn run(launch: Launch, lock_path: Path) -> u8 {
-  child = start(launch, lock_path)
-  code = match exec.wait_for_end(child) {
-    :exited(status) => status
-    :killed(signal) => 128 + signal
-    :gone | :timed_out => panic("only this function waits for the child, and with no limit")
-  }
+pub fn run(launch: Launch, lock_path: Path) -> Ending {
+  ending = watch(start(launch, lock_path), launch.program)
 
   // Only if the supervisor was killed can there be anything left to stop or to wait for.
   exec.stop_adopted(:kill, 0s)
   _all_gone = io.lock(lock_path)
-  u8(code)
+  ending
+}
+
+fn watch(take child: exec.Child, program: Str) -> Ending {
+  Exec.defer_reaping(child, true)
+  pid = Exec.pid(child)
+  var had_exited = false, is_outlived = false
+  loop {
+    code = match tasks.limit_waits(watch_interval, () => Exec.wait(child)) {
+      :exited(status) => status
+      :killed(signal) => 128 + signal
+      :stopped(_) => {
+        Log.line("sandpool: killing {program}, since a pooled run can't use the terminal")
+        _ = Exec.signal(child, :kill, true)
+        continue
+      }
+      :timed_out | :canceled | :malformed if tasks.is_canceled() => {
+        _ = exec.stop(child, :term, grace)
+        fail Interrupted {}
+      }
+      :timed_out | :canceled => {
+        // A tree ends just after its command does, so a single look could mislead.
+        if had_exited and not is_outlived {
+          Log.line("sandpool: {program} has exited, so waiting for the processes that it left")
+          is_outlived = true
+        }
+
+        had_exited = Machine.process(pid) is :failed(:missing)
+        continue
+      }
+      :closed | :malformed => panic("only this function waits for the child")
+    }
+
+    left_processes = is_outlived or Exec.killed_leftovers(child)
+    return Ending { exit_code: u8(code), left_processes }
+  }
 }
 
 // This process lets go of the lock on return, so that taking it again shows that the tree has.
@@ -68,7 +116,9 @@ fn start(launch: Launch, lock_path: Path) -> exec.Child {
     first_extra_fd: lock_descriptor,
     folder: launch.folder,
     env: launch.variables,
-    group: :tree(forever),
+    passes_inherited_fds: true,
+    group: :tree(launch.linger),
+    ends_group: :after(grace),
   }
 
   match exec.start(exec.any_program(launch.program, launch.arguments), options) {

@@ -10,7 +10,7 @@ import ./damage { Damage }
 import ./erasing { erase }
 import ./layout { Layout }
 import ./plan { Loaded, Plan }
-import ./processes { Launch }
+import ./processes { Ending, Launch }
 import ./record { Record, Run, State }
 
 pub unique type Sandbox {
@@ -69,9 +69,10 @@ fn Sandbox.load(edit self, region: Region) {
     folder: folder.any_links(),
     variables: [@pool_variable(), exec.Variable { name: "SANDPOOL_REGION", value: region.name }],
     input: :discard,
+    linger: forever,
   }
 
-  exit_code = processes.run(launch, @layout.processes_lock(@number))
+  exit_code = processes.run(launch, @layout.processes_lock(@number)).exit_code
   if exit_code == 0 {
     manifest = contents.describe(@open(), region.name)
     io.make_folders(@layout.manifests(@number))
@@ -109,8 +110,10 @@ pub fn Sandbox.verify(edit self) -> Damage {
   found
 }
 
-// Runs a sample here, and returns its exit code once all of its processes are gone.
-pub fn Sandbox.lend(edit self, run: Run, program: Str, arguments: [Text]) -> u8 {
+pub data Sample { program: Text, arguments: List<Text>, linger: Duration }
+
+// Runs a sample here, and returns once all of its processes are gone.
+pub fn Sandbox.lend(edit self, run: Run, sample: Sample) -> Ending {
   proved require @is_trusted
   claim not @is_trusted
 
@@ -120,11 +123,12 @@ pub fn Sandbox.lend(edit self, run: Run, program: Str, arguments: [Text]) -> u8 
   // The sample has a process group of its own, so reading the terminal would suspend it.
   input: exec.Stdio = if Terminal.is_terminal(:input) { :discard } else { :inherit }
   launch = Launch {
-    program: from_callers_folder(program),
-    arguments,
+    program: from_callers_folder(sample.program),
+    arguments: sample.arguments,
     folder: @layout.sandbox(@number),
     variables: [@pool_variable()],
     input,
+    linger: sample.linger,
   }
 
   processes.run(launch, @layout.processes_lock(@number))
