@@ -4,6 +4,7 @@
 pub data Layout { top: Path }
 
 pub fn Layout.config(self) -> Path { "{@top}/pool.json" }
+pub fn Layout.history(self) -> Path { "{@top}/history.jsonl" }
 pub fn Layout.sandboxes(self) -> Path { "{@top}/sandboxes" }
 pub fn Layout.sandbox(self, number: Int) -> Path { "{@top}/sandboxes/{number}" }
 pub fn Layout.state(self) -> Path { "{@top}/state" }

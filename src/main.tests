@@ -1,7 +1,9 @@
 // These tests run the real main on a simulated machine.
+import json
 import server/scenarios {
   CommandResult, read_file, main_host, remove_file, run_command, start_command, wait, write_file,
 }
+import ./history { Entry, Mess }
 import ./world { loads, pool_json, pristine }
 
 fn with_pool(scene: fn()) { world.with_pool(main, scene) }
@@ -254,5 +256,39 @@ test "a signal ends the wait for a sandbox" with scenarios {
     wait(5s)
     waiter.signal(:int)
     expect waiter.wait_for_exit(1s) == 130 and waiter.stdout() == ""
+  })
+}
+
+fn entries() -> List<Entry> {
+  (read_file("pool/history.jsonl") else "").lines().map(line => json.decode<Entry>(line))
+}
+
+test "a run's costs and mess go in the history" with scenarios {
+  with_pool(() => {
+    _ = run_command("run -r alps -r rome sample")
+    _ = run_command("run --name route -r alps -r oslo sample write=out remove=oslo/index exit=3")
+    [_, entry] = entries() else panic("each run has one entry")
+    expect entry.run.sample == "route" and entry.exit_code == 3
+    expect entry.run.from_scratch_seconds == 110 and entry.run.preparation_seconds == 22
+    expect entry.mess == Mess { added: 1, missing: 1, example: "oslo/index" }
+    expect entry.reload_seconds == 20
+  })
+}
+
+test "an abandoned mess is blamed on the sample that made it" with scenarios {
+  with_pool(() => {
+    abandon("-r alps", "write=out")
+    _ = run_command("run --name next -r alps sample")
+    expect entries().map(entry => (copy entry.run.sample, entry.exit_code, entry.mess.added))
+      == [("doomed", none, 1), ("next", 0, 0)]
+  })
+}
+
+test "a sandbox is repaired even if the history can't be written" with scenarios {
+  with_pool(() => {
+    write_file("pool/history.jsonl/in the way", "")
+    result = run_command("run -r alps sample write=out")
+    expect result.exit_code == 0 and result.stderr.contains("missing from the history")
+    expect read_file("pool/sandboxes/1/out") is none
   })
 }

@@ -88,7 +88,7 @@ pub fn Pool.borrow(self, wanted: [Region], wait: Duration) -> Sandbox {
 // Its damaged regions aren't reloaded, since the next borrower may not want them.
 fn recover(edit abandoned: Sandbox) {
   Log.line("sandpool: verifying sandbox {abandoned.number}, which wasn't left clean")
-  _ = abandoned.verify()
+  _ = abandoned.verify(none)
   abandoned.mark_clean()
 }
 

@@ -1,9 +1,8 @@
 // What's saved about a sandbox between runs.
 import io
 import json { Json }
+import ./history { Run }
 import ./plan { Loaded }
-
-pub data Run { sample: Text }
 
 // A state other than `clean` is saved before the contents can change. So whoever locks a sandbox
 // and finds one knows that its last borrower died.

@@ -8,10 +8,11 @@ import ./config { Region }
 import ./contents
 import ./damage { Damage }
 import ./erasing { erase }
+import ./history { Entry, Mess, Run }
 import ./layout { Layout }
 import ./plan { Loaded, Plan }
 import ./processes { Ending, Launch }
-import ./record { Record, Run, State }
+import ./record { Record, State }
 
 pub unique type Sandbox {
   layout: Layout,
@@ -46,17 +47,22 @@ LoadFailed is Shown {
 }
 
 // If a region fails to load, those that were loaded before it are kept.
-pub fn Sandbox.prepare(edit self, plan: Plan) {
+pub fn Sandbox.prepare(edit self, changes: Plan) {
   proved require @is_trusted
   claim @is_trusted
 
   _ = damage.restore_folder(io.Folder.open_or_create(@layout.sandboxes()), "{@number}")
 
   // The record drops a region before its files go, so that it never lists one that isn't whole.
-  @record.regions.retain(loaded => not plan.remove.has(loaded))
+  @record.regions.retain(loaded => not changes.remove.has(loaded))
   @save_state(:changing)
   @erase_unlisted()
-  for region in plan.load { @load(region) }
+  for region in changes.load { @load(region) }
+
+  // Otherwise a power cut during the run could undo these changes, and the sample would be blamed.
+  if not (changes.load.is_empty() and changes.remove.is_empty()) {
+    io.sync_tree(@layout.sandbox(@number))
+  }
 }
 
 fn Sandbox.load(edit self, region: Region) {
@@ -94,20 +100,53 @@ fn Sandbox.erase_unlisted(self) {
   for name in damage.unlisted(folder, @record.regions) { erase(folder, name) }
 }
 
+// How a sample ended whose borrower is still here, and the regions that it will put back.
+pub data Return { ending: Ending, regions: List<Region> }
+
 // Compares the contents with their manifests, and removes all that doesn't match, including the
-// whole of a damaged region.
-pub fn Sandbox.verify(edit self) -> Damage {
+// whole of a damaged region. If the sandbox was lent, the run goes in the history.
+pub fn Sandbox.verify(edit self, back: Return?) -> Damage {
   claim if succeeds { @is_trusted and damage.inspect returned _ }
 
+  started = Clock.monotonic()
   found = damage.inspect(@layout, @number, @record.regions)
 
-  // Nothing is saved until there's room again, since the sample may have filled the disk.
+  // The run is noted before its mess goes, so that a kill can't clear the sample's name. But the
+  // mess may have filled the disk, so if that fails, it's tried again afterward.
+  var entry = @history_entry(found, back, Clock.monotonic() - started)
+  if entry is some(unsaved) and @try_to_note(unsaved) is none { entry = none }
+
   folder = @open()
   for path in found.strays + found.spoiled { erase(folder, path) }
+  if entry is some(unsaved) and @try_to_note(unsaved) is some(e) {
+    Log.line("sandpool: this run is missing from the history: {e}")
+  }
+
   @record.regions.retain(loaded => not found.spoiled.has(loaded.name))
   @save_state(:changing)
   @is_trusted = true
   found
+}
+
+fn Sandbox.history_entry(self, found: Damage, back: Return?, took: Duration) -> Entry? {
+  :lent(run) = @record.state else return none
+  reloaded = (back?.regions else []).filter(region => found.spoiled.has(region.name))
+  Entry {
+    run,
+    sandbox: @number,
+    verified_at: Clock.now(),
+    verifying_ms: took,
+    exit_code: back?.ending.exit_code,
+    left_processes: back?.ending.left_processes else false,
+    mess: Mess.of(found.differences),
+    reload_seconds: plan.loading_seconds(reloaded),
+  }
+}
+
+// Returns the reason if it couldn't.
+fn Sandbox.try_to_note(self, entry: Entry) -> io.Error? {
+  entry.append_to(@layout.history()) catch e { return e }
+  none
 }
 
 pub data Sample { program: Text, arguments: List<Text>, linger: Duration }

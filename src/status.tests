@@ -1,5 +1,6 @@
+import ./history { Run }
 import ./plan { Loaded }
-import ./record { Record, Run, State }
+import ./record { Record, State }
 
 fn sighting(number: Int, is_free: Bool, state: State, regions: [Str] = []) -> Sighting {
   loaded = regions.map(name => Loaded { name, load: "fetch" })
@@ -7,7 +8,14 @@ fn sighting(number: Int, is_free: Bool, state: State, regions: [Str] = []) -> Si
 }
 
 test "each state has its own words" {
-  run = Run { sample: "route.py" }
+  run = Run {
+    id: "1",
+    sample: "route.py",
+    from_scratch_seconds: 0,
+    preparation_seconds: 0,
+    preparing_ms: 0s,
+  }
+
   sightings = [
     sighting(1, true, :clean, ["oslo", "alps"]),
     sighting(2, false, :lent(run), ["alps"]),
