@@ -4,9 +4,11 @@ import io
 import settings
 import sockets
 import tasks
+import ./history
 import ./loan
 import ./pool { Pool }
 import ./processes
+import ./report { Report }
 import ./sandbox { Sample }
 import ./status
 
@@ -18,7 +20,8 @@ data Options {
 
 type Action =
   | run(program: Text, arguments: cli.Rest, RunOptions)  // run a sample in a sandbox
-  | status                                               // list the sandboxes
+  | status  // list the sandboxes
+  | report  // show the time saved, and which samples leave a mess
 
 data RunOptions {
   regions: List<Text>,  // a region that the sample needs; repeat it for several
@@ -52,12 +55,23 @@ fn RunOptions.request(self, program: Str, arguments: [Text]) -> loan.Request {
   }
 }
 
+fn print_report(opened: Pool) {
+  var report = Report.new()
+  damaged = history.read(opened.layout.history(), entry => report.add(entry))
+  if damaged > 0 {
+    Log.line("sandpool: damaged lines left out of the history: {damaged}")
+  }
+
+  io.with_stdout(add => add(report.format()))
+}
+
 fn perform(top: Path, action: Action) -> u8 {
   opened = Pool.open(top)
   match action {
     :run(program, arguments, options) =>
       return loan.run_sample(opened, options.request(program, arguments.texts()))
     :status => io.with_stdout(add => add(status.format(opened.look())))
+    :report => print_report(opened)
   }
 
   0

@@ -292,3 +292,17 @@ test "a sandbox is repaired even if the history can't be written" with scenarios
     expect read_file("pool/sandboxes/1/out") is none
   })
 }
+
+test "the report covers the runs so far, and survives a torn line" with scenarios {
+  with_pool(() => {
+    expect run_command("report").stdout.ends_with("No sample has left a mess.\n")
+    _ = run_command("run -r alps sample")
+    write_file("pool/history.jsonl", "{read_file("pool/history.jsonl") else ""}\{\"run\":")
+    _ = run_command("run -r alps --name litter sample write=out")
+
+    result = run_command("report")
+    expect result.stdout.contains("Loading time saved, by declared costs      0:01:30\n")
+    expect result.stdout.lines().last() is some(row) and row.starts_with("litter     1      1")
+    expect result.stderr == "sandpool: damaged lines left out of the history: 1\n"
+  })
+}

@@ -1,0 +1,127 @@
+// Adds up the history: the loading time that the pool has saved, and which samples leave a mess.
+import unicode
+import ./history { Entry }
+
+// The sums are wide enough for any numbers that a history can hold.
+pub data SampleTotals {
+  runs: Int = 0,
+  messy_runs: Int = 0,
+  abandoned_runs: Int = 0,
+  runs_leaving_processes: Int = 0,
+  added: i128 = 0,
+  changed: i128 = 0,
+  missing: i128 = 0,
+  reload_seconds: i128 = 0,
+  latest_example: Text? = none,
+}
+
+pub data Times {
+  from_scratch_seconds: i128 = 0,
+  preparation_seconds: i128 = 0,
+  reload_seconds: i128 = 0,
+  measured: Duration = 0s,
+}
+
+pub type Report { run_ids: Set<Text>, times: Times, samples: Map<Text, SampleTotals> }
+
+pub fn Report.new() -> Report { Report { run_ids: Set(), times: Times {}, samples: Map() } }
+
+// A run has a second entry if its repair was cut short. Only the first saw all of its mess.
+pub fn Report.add(edit self, entry: Entry) {
+  // A run counts once, and only against its own sample.
+  claim @run_ids.has(entry.run.id)
+  claim every id: Text {
+    if (old @run_ids).has(id) { @run_ids.has(id) }
+  }
+
+  claim if (old @run_ids).has(entry.run.id) { @times == old @times and @samples == old @samples }
+  claim every other: Text {
+    if other != entry.run.sample { @samples.get(other) == (old @samples).get(other) }
+  }
+
+  if not @run_ids.add(entry.run.id) { return }
+  @times.add(entry)
+  @samples.get_or_insert(entry.run.sample, SampleTotals {}).add(entry)
+}
+
+fn Times.add(edit self, entry: Entry) {
+  @from_scratch_seconds += entry.run.from_scratch_seconds
+  @preparation_seconds += entry.run.preparation_seconds
+  @reload_seconds += entry.reload_seconds
+  @measured += entry.run.preparing_ms + entry.verifying_ms
+}
+
+// This is negative if removals and reloads have cost more than reuse has gained.
+fn Times.saved_seconds(self) -> i128 {
+  @from_scratch_seconds - @preparation_seconds - @reload_seconds
+}
+
+fn SampleTotals.add(edit self, entry: Entry) {
+  @runs += 1
+  if not entry.mess.is_empty() or entry.left_processes { @messy_runs += 1 }
+  if entry.exit_code is none { @abandoned_runs += 1 }
+  if entry.left_processes { @runs_leaving_processes += 1 }
+  @added += entry.mess.added
+  @changed += entry.mess.changed
+  @missing += entry.mess.missing
+  @reload_seconds += entry.reload_seconds
+  if entry.mess.example is some(path) { @latest_example = path }
+}
+
+pub fn Report.format(self) -> Text { "{@format_times()}\n{@format_messes()}" }
+
+fn Report.format_times(self) -> Text {
+  rows: List<List<Text>> = [
+    ["Runs", "{@run_ids.size}"],
+    ["Loading every run from scratch", clock_time(@times.from_scratch_seconds)],
+    ["  less loading and removing what differed", clock_time(@times.preparation_seconds)],
+    ["  less reloading after damage", clock_time(@times.reload_seconds)],
+    ["Loading time saved, by declared costs", clock_time(@times.saved_seconds())],
+    ["Measured time preparing and verifying", clock_time(@times.measured.seconds())],
+  ]
+  unicode.format_table(rows, [:left, :right])
+}
+
+// The costliest sample comes first.
+fn Report.format_messes(self) -> Text {
+  var untidy = @samples.entry_list()
+  untidy.retain(sample => sample.value.messy_runs > 0 or sample.value.abandoned_runs > 0)
+  if untidy.is_empty() { return "No sample has left a mess.\n" }
+  untidy.sort_by(sample => (-sample.value.reload_seconds, -sample.value.messy_runs, sample.key[..]))
+
+  header = "Sample Runs Messy Abandoned Outlived Added Changed Missing Reloading Example"
+  var rows: List<List<Text>> = [header.words().map(word => copy word)]
+  for sample in untidy {
+    totals = sample.value
+    rows.push([
+      sample.key,
+      "{totals.runs}",
+      "{totals.messy_runs}",
+      "{totals.abandoned_runs}",
+      "{totals.runs_leaving_processes}",
+      "{totals.added}",
+      "{totals.changed}",
+      "{totals.missing}",
+      clock_time(totals.reload_seconds),
+      totals.latest_example else "-",
+    ])
+  }
+
+  unicode.format_table(rows, [
+    :left,
+    :right,
+    :right,
+    :right,
+    :right,
+    :right,
+    :right,
+    :right,
+    :right,
+  ])
+}
+
+fn clock_time(seconds: i128) -> Text {
+  sign = if seconds < 0 { "-" } else { "" }
+  length = max(seconds, -seconds)
+  "{sign}{length / 3600}:{Int(length / 60 % 60).zero_pad(2)}:{Int(length % 60).zero_pad(2)}"
+}
