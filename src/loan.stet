@@ -55,11 +55,8 @@ fn prepare(edit sandbox: Sandbox, changes: Plan) {
 
 fn take_back(edit sandbox: Sandbox, back: Return) {
   found = sandbox.verify(back)
-  mess = found.differences
-  if not mess.is_empty() {
-    Log.line(
-      "sandpool: repairing a mess: {mess.added.size} added, {mess.changed.size} changed, {mess.missing.size} missing"
-    )
+  if not found.differences.is_empty() {
+    Log.line("sandpool: repairing a mess: {found.differences}")
   }
 
   if not found.spoiled.is_empty() {

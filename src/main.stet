@@ -4,6 +4,7 @@ import io
 import settings
 import sockets
 import tasks
+import ./damage { Damage }
 import ./history
 import ./loan
 import ./pool { Pool }
@@ -22,6 +23,7 @@ type Action =
   | run(program: Text, arguments: cli.Rest, RunOptions)  // run a sample in a sandbox
   | status  // list the sandboxes
   | report  // show the time saved, and which samples leave a mess
+  | verify  // check every free sandbox now, and remove what is damaged
 
 data RunOptions {
   regions: List<Text>,  // a region that the sample needs; repeat it for several
@@ -65,6 +67,27 @@ fn print_report(opened: Pool) {
   io.with_stdout(add => add(report.format()))
 }
 
+fn verify_all(opened: Pool) -> u8 {
+  var exit_code: u8 = 0
+  for number in 1..=opened.config.sandboxes {
+    found = opened.verify(number) catch e {
+      if tasks.is_canceled() { fail e }
+      exit_code = io.report(own_failure, "sandpool: sandbox {number} can't be repaired: {e}")
+      continue
+    }
+
+    Console.line("sandbox {number}: {describe(found)}")
+  }
+
+  exit_code
+}
+
+fn describe(verified: Damage?) -> LogLine {
+  found = verified else return "busy"
+  if found.differences.is_empty() and found.spoiled.is_empty() { return "intact" }
+  "{found.differences}; {found.spoiled.size} of its regions dropped"
+}
+
 fn perform(top: Path, action: Action) -> u8 {
   opened = Pool.open(top)
   match action {
@@ -72,6 +95,7 @@ fn perform(top: Path, action: Action) -> u8 {
       return loan.run_sample(opened, options.request(program, arguments.texts()))
     :status => io.with_stdout(add => add(status.format(opened.look())))
     :report => print_report(opened)
+    :verify => return verify_all(opened)
   }
 
   0

@@ -306,3 +306,19 @@ test "the report covers the runs so far, and survives a torn line" with scenario
     expect result.stderr == "sandpool: damaged lines left out of the history: 1\n"
   })
 }
+
+test "verify finds damage in an idle sandbox, and leaves a busy one alone" with scenarios {
+  with_pool(() => {
+    expect run_command("verify").stdout == "sandbox 1: intact\nsandbox 2: intact\n"
+    expect sandbox_for("-r alps -r oslo") == "1"
+    _ = start_command("run sample write=draft sleep=3600")
+    wait(5s)
+    write_file("pool/sandboxes/1/oslo/index", "2")
+
+    expect run_command("verify").stdout
+      == "sandbox 1: 0 added, 1 changed, 0 missing; 1 of its regions dropped\nsandbox 2: busy\n"
+    expect run_command("status").stdout.lines()[1].ends_with("  alps")
+    expect read_file("pool/sandboxes/2/draft") == "junk"
+    expect entries().size == 1
+  })
+}

@@ -52,4 +52,10 @@ pub fn compare(expected: Manifest, found: Manifest) -> Differences {
 // Strays can just be removed, but only the region's command can bring back what it loaded.
 pub fn Differences.needs_reload(self) -> Bool { not (@changed.is_empty() and @missing.is_empty()) }
 
+pub Differences is Shown {
+  fn text(self) -> LogLine {
+    "{@added.size} added, {@changed.size} changed, {@missing.size} missing"
+  }
+}
+
 pub fn Differences.is_empty(self) -> Bool { @added.is_empty() and not @needs_reload() }

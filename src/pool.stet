@@ -3,6 +3,7 @@ import io
 import json
 import tasks
 import ./config { Config, Region }
+import ./damage { Damage }
 import ./layout { Layout }
 import ./plan { Offer, Plan }
 import ./processes { Interrupted }
@@ -75,10 +76,12 @@ pub fn Pool.borrow(self, wanted: [Region], wait: Duration) -> Sandbox {
     if chosen.is_trusted { return chosen }
 
     // Verifying may cost it some regions, so it has to compete again afterward.
-    recover(edit chosen) catch e {
+    Log.line("sandpool: verifying sandbox {chosen.number}, which wasn't left clean")
+    _ = recover(edit chosen) catch e {
       if tasks.is_canceled() { fail Interrupted {} }
       Log.line("sandpool: passing over sandbox {chosen.number}, which can't be repaired: {e}")
       unusable.add(chosen.number)
+      continue
     }
   }
 
@@ -86,10 +89,22 @@ pub fn Pool.borrow(self, wanted: [Region], wait: Duration) -> Sandbox {
 }
 
 // Its damaged regions aren't reloaded, since the next borrower may not want them.
-fn recover(edit abandoned: Sandbox) {
-  Log.line("sandpool: verifying sandbox {abandoned.number}, which wasn't left clean")
-  _ = abandoned.verify(none)
-  abandoned.mark_clean()
+fn recover(edit idle: Sandbox) -> Damage {
+  found = idle.verify(none)
+  idle.mark_clean()
+  found
+}
+
+// Verifies a sandbox even if it was left clean. Returns none if it's busy.
+pub fn Pool.verify(self, number: Int) -> Damage? {
+  var idle = try @try_lock(number)
+  is_known_empty = idle.is_trusted and idle.record.regions.is_empty()
+  if is_known_empty { Damage {} } else { recover(edit idle) }
+}
+
+fn Pool.try_lock(self, number: Int) -> Sandbox? {
+  _survey = io.lock(@layout.survey_lock())
+  Sandbox.try_lock(@layout, number)
 }
 
 fn Pool.lock_cheapest(self, wanted: [Region], skipped: Set<Int>) -> Sandbox? {

@@ -108,6 +108,7 @@ pub data Return { ending: Ending, regions: List<Region> }
 pub fn Sandbox.verify(edit self, back: Return?) -> Damage {
   claim if succeeds { @is_trusted and damage.inspect returned _ }
 
+  if @record.state is :clean { @save_state(:changing) }
   started = Clock.monotonic()
   found = damage.inspect(@layout, @number, @record.regions)
 
