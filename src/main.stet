@@ -101,7 +101,7 @@ fn perform(top: Path, action: Action) -> u8 {
   0
 }
 
-fn main() -> u8 {
+pub fn main() -> u8 {
   options = cli.read<Options>("sandpool") catch e { return cli.report(e) }
   top: Path = options.pool?.path() else settings.path("SANDPOOL") else "pool"
 
