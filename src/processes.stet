@@ -56,12 +56,35 @@ pub fn CannotStart.exit_code(self) -> u8 {
 // killed, the supervisor kills them all first. The descendants inherit the lock too, in case it's
 // the supervisor that's killed.
 pub fn run(launch: Launch, lock_path: Path) -> Ending {
+  if Exec.adopt_orphans() is :failed(reason) { fail reason }
+
+  // A shell may have given this process children of its own, as with `> >(tee log)`.
+  bystanders = adopted()
   ending = watch(start(launch, lock_path), launch.program)
 
-  // Only if the supervisor was killed can there be anything left to stop or to wait for.
-  exec.stop_adopted(:kill, 0s)
+  // A supervisor that's killed looks like a command that was, and its tree passes to this process.
+  if ending.exit_code == unix.SignalKind.kill.exit_code() { kill_adopted(bystanders) }
   _all_gone = io.lock(lock_path)
   ending
+}
+
+fn adopted() -> List<Int> {
+  match Exec.adopted() {
+    :ok(pids) => pids
+    :failed(reason) => fail reason
+  }
+}
+
+// Each process that's killed may leave orphans in turn.
+fn kill_adopted(spared: [Int]) {
+  loop {
+    orphans = adopted().filter(pid => not spared.has(pid))
+    if orphans.is_empty() { return }
+
+    // One that can't be signaled is waited for, like any other process of the sample's.
+    for pid in orphans { _ = Exec.signal_adopted(pid, :kill) }
+    if tasks.sleep(10ms) is not :woke { fail Interrupted {} }
+  }
 }
 
 fn watch(take child: exec.Child, program: Str) -> Ending {
@@ -101,7 +124,6 @@ fn watch(take child: exec.Child, program: Str) -> Ending {
 
 // This process lets go of the lock on return, so that taking it again shows that the tree has.
 fn start(launch: Launch, lock_path: Path) -> exec.Child {
-  if Exec.adopt_orphans() is :failed(reason) { fail reason }
   lock = io.lock(lock_path)
   inherited_lock = match Exec.from_file(lock.file, 0) {
     :ok(descriptor) => descriptor

@@ -82,3 +82,11 @@ expect_busy
 touch go
 expect_pristine
 expect_text err 'verifying sandbox 1'
+
+echo "a child that sandpool inherits from its shell isn't taken for a sample's"
+for sample in 'true:0' 'kill -s KILL $$:137'; do
+  expect_exit "${sample#*:}" sh -c \
+    'sleep 60 > /dev/null 2>&1 & echo $! > bystander.pid; exec "$PROGRAM" run sh -c "$0"' "${sample%:*}"
+  grep -q '^State:.S' "/proc/$(cat bystander.pid)/status" || fail "the bystander was killed"
+  kill "$(cat bystander.pid)"
+done
