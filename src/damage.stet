@@ -3,6 +3,7 @@ import bytes
 import file_details
 import io
 import ./contents
+import ./erasing
 import ./layout { Layout }
 import ./manifest { Differences, Manifest }
 import ./plan { Loaded }
@@ -60,6 +61,7 @@ pub fn has_just_these(layout: Layout, number: Int, regions: [Loaded]) -> Bool {
 
 // Makes `name` a folder with a sandbox's mode, and returns whether that took any change.
 pub fn restore_folder(parent: io.Folder, name: Str) -> Bool {
+  erasing.fail_if_mounted(parent, name)
   found = file_details.metadata_in(parent, name)
   is_folder = found?.kind == :folder
   if is_folder and found?.mode == sandbox_mode { return false }

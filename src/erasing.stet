@@ -8,11 +8,12 @@ const owner_rights = 0o700
 // Removes `path` and everything in it, even from read-only folders, which some package managers
 // make. Fails with :busy if something is mounted there.
 pub fn erase(sandbox: io.Folder, path: Str) {
-  // remove_tree stops at the mounts below a folder, but would empty one that it starts at.
-  if is_mounted_folder(sandbox, path) { fail sandbox.error(path, :busy) }
+  // remove_tree stops at the mounts below where it starts, but not at one that it starts in.
+  parent = if path.cut_last('/') is (above, some(_)) { above } else { "" }
+  fail_if_mounted(sandbox, parent)
+  fail_if_mounted(sandbox, path)
 
   sandbox.remove_tree(path, durable: false) catch io.Error { reason: :denied, .. } {
-    parent = if path.cut_last('/') is (above, some(_)) { above } else { "" }
     parent_mode = open_up(sandbox, parent)
     open_up_tree(sandbox, path)
     sandbox.remove_tree(path, durable: false)
@@ -34,21 +35,21 @@ fn open_up_tree(sandbox: io.Folder, top: Str) {
   var pending: List<Text> = [top]
   while pending.pop() is some(path) {
     if sandbox.stat(path)?.kind != :folder { continue }
-    if is_mounted_folder(sandbox, path) { fail sandbox.error(path, :busy) }
-
+    fail_if_mounted(sandbox, path)
     _ = open_up(sandbox, path)
     for name in sandbox.list_names(path) { pending.push("{path}/{name}") }
   }
 }
 
-fn is_mounted_folder(sandbox: io.Folder, path: Str) -> Bool {
-  found = sandbox.stat(path) else return false
-  if found.kind is not :folder { return false }
-  if found.device != file_details.metadata_of(sandbox).device { return true }
+// Fails with :busy if `path` is a folder on another mount than `top`.
+pub fn fail_if_mounted(top: io.Folder, path: Str) {
+  found = top.stat(path) else return
+  if path.is_empty() or found.kind is not :folder { return }
+  if found.device != top.stat()?.device { fail top.error(path, :busy) }
 
   // A bind mount has the same device. If this user can't open it, it can't be emptied either.
-  folder = sandbox.subfolder(path) catch io.Error { reason: :denied, .. } { return false }
-  mount_of(folder) != mount_of(sandbox)
+  folder = top.subfolder(path) catch io.Error { reason: :denied, .. } { return }
+  if mount_of(folder) != mount_of(top) { fail top.error(path, :busy) }
 }
 
 // Returns none on a kernel that doesn't say.

@@ -47,6 +47,10 @@ test "a disk that's mounted in the sandbox isn't emptied" {
   sandbox.make_folders("alps/remote")
   Fs.mount("box/alps/remote")
   sandbox.save("alps/remote/thesis", "years of work")
-  expect erase(sandbox, each("alps/remote", "alps")) fails io.Error { reason: :busy, .. }
+  expect erase(sandbox, each("alps/remote/thesis", "alps/remote", "alps")) fails io.Error {
+    reason: :busy,
+    ..,
+  }
+
   expect sandbox.read_text("alps/remote/thesis") == "years of work"
 }

@@ -222,12 +222,13 @@ test "a sandbox that was cleared out by hand is noticed" with scenarios {
 }
 
 test "a sandbox that can't be repaired is passed over" with scenarios {
+  mount_point = each("pool/sandboxes/1/remote", "pool/sandboxes/1")
   with_pool(() => {
     for number in ["1", "2"] {
       write_file("pool/sandboxes/{number}/remote/thesis", "years of work")
     }
 
-    main_host().edit_disk(disk => disk.mount("pool/sandboxes/1/remote"))
+    main_host().edit_disk(disk => disk.mount(mount_point))
     expect sandbox_for("") == "2"
 
     write_file("pool/pool.json", pool_json.replace(`"sandboxes": 2`, `"sandboxes": 1`))
