@@ -6,3 +6,4 @@ limits src/main.stet
   may read .
   may run anything
   only src/processes may use exec.any_program
+  only src/sandbox may use src/processes.run, src/record.Record.save

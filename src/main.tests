@@ -323,3 +323,15 @@ test "verify finds damage in an idle sandbox, and leaves a busy one alone" with 
     expect entries().size == 1
   })
 }
+
+test "a sample that fills the disk is still cleaned up after, and blamed" with scenarios {
+  with_pool(() => {
+    borrower = start_command("run -r alps sample sleep=60")
+    wait(10s)
+    write_file("pool/sandboxes/1/huge", "x".repeat(100_000))
+    main_host().edit_disk(disk => { disk.free_bytes = 0 })
+    expect borrower.wait_for_exit(2m) == 0
+    expect borrower.stderr() == "sandpool: repairing a mess: 1 added, 0 changed, 0 missing\n"
+    expect entries().map(entry => entry.mess) == [Mess { added: 1, example: "huge" }]
+  })
+}

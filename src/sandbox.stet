@@ -26,7 +26,7 @@ pub unique type Sandbox {
 // Returns none if the sandbox has a borrower, or any process of its last borrower's is still alive.
 pub fn Sandbox.try_lock(layout: Layout, number: Int) -> Sandbox? {
   claim if succeeds and result is some(locked) and locked.is_trusted {
-    locked.record.state is :clean
+    any record.read(_) returned saved { saved.state is :clean }
   }
 
   lock = try lock_if_free(layout.borrower_lock(number))
@@ -157,6 +157,11 @@ pub fn Sandbox.lend(edit self, run: Run, sample: Sample) -> Ending {
   proved require @is_trusted
   claim not @is_trusted
 
+  // However this process dies, the next borrower can tell that a sample has been here.
+  claim before processes.run(_, _) {
+    last Record.save(saved, _) returned _ and saved.state is :lent(_)
+  }
+
   @is_trusted = false
   @save_state(:lent(run))
 
@@ -186,12 +191,15 @@ fn Sandbox.pool_variable(self) -> exec.Variable {
 // After this, the next borrower takes the contents on trust, so they have to be on the disk first.
 pub fn Sandbox.mark_clean(edit self) {
   proved require @is_trusted
+  claim before Record.save(_, _) { io.sync_tree returned _ }
 
   io.sync_tree(@layout.sandbox(@number))
   @save_state(:clean)
 }
 
 fn Sandbox.save_state(edit self, state: State) {
+  proved require @is_trusted or state is not :clean
+
   @record.state = state
   @record.save(@layout.record(@number))
 }
