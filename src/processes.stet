@@ -79,12 +79,15 @@ fn adopted() -> List<Int> {
 fn kill_adopted(spared: [Int]) {
   loop {
     orphans = adopted().filter(pid => not spared.has(pid))
-    if orphans.is_empty() { return }
+    if orphans.is_empty() { break }
 
     // One that can't be signaled is waited for, like any other process of the sample's.
     for pid in orphans { _ = Exec.signal_adopted(pid, :kill) }
     if tasks.sleep(10ms) is not :woke { fail Interrupted {} }
   }
+
+  // A container's init may never reap them.
+  while Exec.reap() is :exited(_, _) | :killed(_, _) {}
 }
 
 fn watch(take child: exec.Child, program: Str) -> Ending {
