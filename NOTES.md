@@ -16,3 +16,19 @@ The spec is a short brief. These are the readings that the program follows.
 5. A region that's already there and undamaged isn't loaded again.
 6. Cleaning a sandbox never changes anything outside it.
 7. The report blames a mess on the sample that made it, and counts each run once.
+
+## Other rules that a user would notice
+- Of equally cheap sandboxes, the one that loses the fewest regions wins, then one that needs no verifying, and then the lowest number.
+- A run takes a dearer free sandbox and doesn't wait for a cheaper busy one. Runs that are waiting aren't served in order.
+- A region whose `load` command has changed is removed and loaded again. One that's no longer declared costs nothing to remove.
+- If `sandboxes` is lowered, the higher-numbered ones are left on the disk and ignored.
+- Verifying reads every file. It compares names, kinds, modes, contents and link targets, but not times, owners or extended attributes.
+- Strays are just removed. If anything that was loaded is changed or missing, its whole region is reloaded on return. In an abandoned sandbox it's dropped until a run needs it.
+- A sandbox that was left clean is trusted if it still has its regions' folders and nothing else. Deeper changes that were made by hand are found by `verify`, or else blamed on the next sample.
+- A sandbox that can't be repaired, as when something is mounted in it, is passed over with a warning. The run fails only if they all are.
+- If a load fails, the sample doesn't run, and the attempt isn't in the report. If a repair fails, there's a warning, and the sample's exit code stands.
+- A loader prints to standard error. Its leftover processes are waited for, whatever `--linger` says.
+- SIGINT, SIGTERM, SIGHUP or SIGQUIT sends the sample SIGTERM, and SIGKILL 3 seconds later. Killing sandpool kills the sample's processes. Either way the sandbox is abandoned, and the run is in the report once it has been verified.
+- A sample gets sandpool's standard input, unless that's a terminal. One that reads from the terminal itself is killed.
+- A run counts as leaving processes if `--linger` stopped them, or if they outlived the sample by more than about half a second.
+- The history is history.jsonl in the pool, and removing it starts the report afresh. Its damaged lines are left out with a warning.

@@ -26,7 +26,7 @@ type Action =
   | verify  // check every free sandbox now, and remove what is damaged
 
 data RunOptions {
-  regions: List<Text>,  // a region that the sample needs; repeat it for several
+  regions: List<Text>,  // a region that the sample needs
   name: Text?,          // the sample's name in reports (default: its command line)
   wait: Duration?,      // give up if no sandbox is free for this long
   linger: Duration?,    // stop the processes that outlive the sample by this long
