@@ -66,7 +66,8 @@ pub fn restore_folder(parent: io.Folder, name: Str) -> Bool {
   is_folder = found?.kind == :folder
   if is_folder and found?.mode == sandbox_mode { return false }
 
-  if not is_folder {
+  // Trying to remove it fails for a mount that can't be opened, before its mode is changed.
+  if not is_folder or parent.remove_folder_if_empty(name) {
     parent.remove(name)
     parent.make_folders(name)
   }

@@ -1,4 +1,5 @@
 import system { FakeDisk }
+import ./bind_mount { BindMount }
 
 with Fs, Disk, FileInfo, FileControl = FakeDisk.new()
 
@@ -53,4 +54,37 @@ test "a disk that's mounted in the sandbox isn't emptied" {
   }
 
   expect sandbox.read_text("alps/remote/thesis") == "years of work"
+}
+
+test "a folder that's bound into the sandbox is left as it is, whatever the modes" {
+  sandbox = littered_sandbox()
+  sandbox.make_folders("alps/cache/remote")
+  sandbox.save("alps/cache/remote/thesis", "years of work")
+  mode = each(0o755, 0o500, 0o300, 0o000)
+  file_details.set_metadata(sandbox, "alps/cache/remote", mode: mode)
+  file_details.set_metadata(sandbox, "alps/cache", mode: each(0o755, 0o555, 0o100))
+
+  mount = BindMount { at: "box/alps/cache/remote" }
+  with FileControl = mount, FileInfo = mount {
+    expect erase(sandbox, each("alps/cache/remote", "alps/cache", "alps")) fails io.Error {
+      reason: :busy,
+      ..,
+    }
+  }
+
+  expect Fs.files.has("box/alps/cache/remote/thesis")
+  expect file_details.metadata_in(sandbox, "alps/cache/remote")?.mode == mode
+}
+
+test "nothing is removed from inside a bind mount, but what's beside it is" {
+  sandbox = littered_sandbox()
+  sandbox.make_folders("alps/remote")
+  sandbox.save("alps/remote/thesis", "years of work")
+  mount = BindMount { at: "box/alps/remote" }
+  with FileControl = mount, FileInfo = mount {
+    expect erase(sandbox, "alps/remote/thesis") fails io.Error { reason: :busy, .. }
+    erase(sandbox, "alps/cache")
+  }
+
+  expect Fs.files.keys() == ["box/alps/remote/thesis"]
 }
