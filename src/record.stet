@@ -14,6 +14,14 @@ pub Record is Json { is_saved = true }
 
 // All that a sandbox holds can be loaded again, so a damaged record just vouches for nothing.
 pub fn read(file: Path) -> Record {
+  claim before io.read(path, _) { path == file }
+
+  // It's only clean if the file says so, or if there's no file and so no region to trust.
+  claim if succeeds and result.state is :clean {
+    (last io.read returned saved and json.decode_saved<Record>(saved) returned result)
+      or (result.regions.is_empty() and any io.read(_, _) failed e { e.reason is :missing })
+  }
+
   saved = io.read(file) catch io.Error { reason: :missing, .. } {
     return Record { state: :clean, regions: [] }
   }

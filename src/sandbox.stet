@@ -25,8 +25,35 @@ pub unique type Sandbox {
 
 // Returns none if the sandbox has a borrower, or any process of its last borrower's is still alive.
 pub fn Sandbox.try_lock(layout: Layout, number: Int) -> Sandbox? {
+  // The record is this sandbox's own, and is read only once both of its locks have been taken.
+  claim before record.read(file) {
+    file == layout.record(number)
+      and io.lock(layout.borrower_lock(number)) returned _
+      and io.lock(layout.processes_lock(number)) returned _
+  }
+
+  claim if succeeds and result is some(locked) {
+    locked.layout == layout
+      and locked.number == number
+      and last record.read returned saved
+      and saved == locked.record
+  }
+
+  claim if succeeds and result is some(locked) {
+    any io.lock(path, _, _) returned held {
+      path == layout.borrower_lock(number) and identical(held, locked.lock)
+    }
+  }
+
+  // One whose borrower died isn't trusted.
   claim if succeeds and result is some(locked) and locked.is_trusted {
-    any record.read(_) returned saved { saved.state is :clean }
+    locked.record.state is :clean
+      and damage.has_just_these(layout, number, locked.record.regions) returned true
+  }
+
+  // A free one is never taken for busy.
+  claim if succeeds and result is none {
+    any io.lock(_, _, _) failed e { e.reason is :busy }
   }
 
   lock = try lock_if_free(layout.borrower_lock(number))
@@ -92,6 +119,17 @@ fn Sandbox.load(edit self, region: Region) {
 }
 
 fn Sandbox.open(self) -> io.Folder {
+  claim before io.Folder.open_to_edit(path) { path == @layout.sandboxes() }
+  claim before io.Folder.subfolder(above, _) {
+    any io.Folder.open_to_edit(_) returned parent { identical(above, parent) }
+  }
+
+  claim if succeeds {
+    any io.Folder.subfolder(_, name) returned folder {
+      name == "{@number}" and identical(folder, result)
+    }
+  }
+
   io.Folder.open_to_edit(@layout.sandboxes()).subfolder("{@number}")
 }
 
@@ -106,7 +144,35 @@ pub data Return { ending: Ending, regions: List<Region> }
 // Compares the contents with their manifests, and removes all that doesn't match, including the
 // whole of a damaged region. If the sandbox was lent, the run goes in the history.
 pub fn Sandbox.verify(edit self, back: Return?) -> Damage {
-  claim if succeeds { @is_trusted and damage.inspect returned _ }
+  claim if succeeds {
+    @is_trusted and damage.inspect(@layout, @number, old @record.regions) returned result
+  }
+
+  // All that was found is erased from this sandbox, and nothing else is.
+  claim if succeeds {
+    every path in result.strays + result.spoiled { erase(path: path) returned _ }
+  }
+
+  claim before erase(folder, path) {
+    any Sandbox.open(_) returned opened { identical(folder, opened) }
+      and last damage.inspect returned found
+      and (found.strays.has(path) or found.spoiled.has(path))
+  }
+
+  // A spoiled region leaves the saved record, and the others stay.
+  claim if succeeds {
+    every loaded: Loaded {
+      @record.regions.has(loaded)
+        == ((old @record.regions).has(loaded) and not result.spoiled.has(loaded.name))
+    }
+  }
+
+  claim if succeeds {
+    last Record.save(@record, @layout.record(@number)) returned _
+  }
+
+  // It can't come to be trusted by a check that failed.
+  claim if fails { @is_trusted == old @is_trusted }
 
   if @record.state is :clean { @save_state(:changing) }
   started = Clock.monotonic()
@@ -159,7 +225,15 @@ pub fn Sandbox.lend(edit self, run: Run, sample: Sample) -> Ending {
 
   // However this process dies, the next borrower can tell that a sample has been here.
   claim before processes.run(_, _) {
-    last Record.save(saved, _) returned _ and saved.state is :lent(_)
+    last Record.save(saved, file) returned _
+      and saved.state == :lent(run)
+      and file == (old @layout).record(old @number)
+  }
+
+  // It runs in this sandbox, and its processes hold this sandbox's lock.
+  claim before processes.run(launch, lock) {
+    launch.folder == (old @layout).sandbox(old @number)
+      and lock == (old @layout).processes_lock(old @number)
   }
 
   @is_trusted = false
@@ -191,7 +265,11 @@ fn Sandbox.pool_variable(self) -> exec.Variable {
 // After this, the next borrower takes the contents on trust, so they have to be on the disk first.
 pub fn Sandbox.mark_clean(edit self) {
   proved require @is_trusted
-  claim before Record.save(_, _) { io.sync_tree returned _ }
+  claim before Record.save(saved, file) {
+    io.sync_tree((old @layout).sandbox(old @number)) returned _
+      and saved.regions == old @record.regions
+      and file == (old @layout).record(old @number)
+  }
 
   io.sync_tree(@layout.sandbox(@number))
   @save_state(:clean)
