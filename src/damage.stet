@@ -16,8 +16,54 @@ pub data Damage {
 
 const sandbox_mode = 0o755
 
+// Whether a region still has its manifest, and all that was loaded is as it was.
+spec fn is_whole(checked: Differences?) -> Bool {
+  checked is some(found) and found.changed.is_empty() and found.missing.is_empty()
+}
+
 // A sample may even have removed or replaced the sandbox's own folder, so that's put back first.
 pub fn inspect(layout: Layout, number: Int, regions: [Loaded]) -> Damage {
+  // Every region is checked, and so is what's beside them.
+  claim if succeeds {
+    every loaded in regions {
+      check_region(layout: layout, number: number, name: loaded.name) returned _
+    }
+  }
+
+  claim if succeeds {
+    last unlisted(regions: regions) returned names
+      and every name in names { result.strays.has(name) }
+  }
+
+  // A region is spoiled exactly if it isn't whole. What was added to a whole one is a stray.
+  claim if succeeds {
+    every check_region(_, _, _, name) returned checked {
+      is_whole(checked) or result.spoiled.has(name)
+    }
+  }
+
+  claim if succeeds {
+    every spoiled in result.spoiled {
+      any check_region(_, _, _, name) returned checked { name == spoiled and not is_whole(checked) }
+    }
+  }
+
+  claim if succeeds {
+    every check_region(_, _, _, _) returned checked {
+      if is_whole(checked) and checked is some(found) {
+        every path in found.added { result.strays.has(path) }
+      }
+    }
+  }
+
+  // Nothing is a stray unless it's beside the regions, or was added to one.
+  claim if succeeds {
+    every path in result.strays {
+      (any unlisted(_, _) returned names { names.has(path) })
+        or any check_region(_, _, _, _) returned some(found) { found.added.has(path) }
+    }
+  }
+
   var damage = Damage {}
   parent = io.Folder.open_or_create(layout.sandboxes())
   if restore_folder(parent, "{number}") { damage.differences.changed.push(".") }
@@ -25,17 +71,35 @@ pub fn inspect(layout: Layout, number: Int, regions: [Loaded]) -> Damage {
   sandbox = parent.subfolder("{number}")
   damage.add(Differences { added: unlisted(sandbox, regions) })
   for loaded in regions {
-    expected = read_manifest(layout.manifest(number, loaded.name)) else {
+    found = check_region(layout, number, sandbox, loaded.name) else {
       damage.spoiled.push(loaded.name)
       continue
     }
 
-    found = manifest.compare(expected, contents.examine(sandbox, loaded.name, expected))
     if found.needs_reload() { damage.spoiled.push(loaded.name) }
     damage.add(found)
   }
 
   damage
+}
+
+// Returns how a region differs from its manifest, or none if it has no manifest.
+fn check_region(layout: Layout, number: Int, sandbox: io.Folder, name: Str) -> Differences? {
+  claim if succeeds and result is none {
+    read_manifest(layout.manifest(number, name)) returned none
+  }
+
+  claim if succeeds and result is some(differences) {
+    last read_manifest(layout.manifest(number, name)) returned some(expected)
+      and any contents.examine(folder, examined, _) returned found {
+        identical(folder, sandbox)
+          and examined == name
+          and differences == manifest.compare(expected, found)
+      }
+  }
+
+  expected = try read_manifest(layout.manifest(number, name))
+  manifest.compare(expected, contents.examine(sandbox, name, expected))
 }
 
 fn Damage.add(edit self, found: Differences) {
@@ -47,6 +111,12 @@ fn Damage.add(edit self, found: Differences) {
 
 // Returns the names at the top of a sandbox that aren't among its regions.
 pub fn unlisted(sandbox: io.Folder, regions: [Loaded]) -> List<Text> {
+  claim if succeeds {
+    last io.Folder.list_names returned names and every name: Text {
+      result.has(name) == (names.has(name) and every loaded in regions { loaded.name != name })
+    }
+  }
+
   sandbox.list_names().filter(name => not regions.any(loaded => loaded.name == name))
 }
 
