@@ -38,6 +38,16 @@ pub fn parse(source: [u8]) -> Config { json.decode_strict<Config>(source) }
 
 // Returns the regions with these names, each once, in the order that they were declared.
 pub fn Config.select(self, names: [Text]) -> List<Region> {
+  claim fails == any name in names {
+    every region in @regions { region.name != name }
+  }
+
+  claim if succeeds {
+    every region: Region {
+      result.has(region) == (@regions.has(region) and names.has(region.name))
+    }
+  }
+
   for name in names {
     if not @regions.any(region => region.name == name) { fail UnknownRegion { name } }
   }

@@ -2,7 +2,7 @@
 import io
 import uuid
 import ./history { Run }
-import ./plan { Plan }
+import ./plan { Loaded, Plan }
 import ./pool { Pool }
 import ./processes { CannotStart, Ending }
 import ./sandbox { LoadFailed, Return, Sample, Sandbox }
@@ -16,12 +16,54 @@ pub data Request {
 
 // Returns the sample's exit code.
 pub fn run_sample(pool: Pool, request: Request) -> u8 {
+  // The sample's sandbox is recorded to hold each region that it asked for, as it's declared now,
+  // and no other.
+  claim before Sandbox.lend(sandbox, _, _) {
+    every name in request.regions {
+      any loaded in sandbox.record.regions { loaded.name == name }
+    }
+  }
+
+  claim before Sandbox.lend(sandbox, _, _) {
+    every loaded in sandbox.record.regions {
+      request.regions.has(loaded.name) and any region in pool.config.regions {
+        region.name == loaded.name and region.load == loaded.load
+      }
+    }
+  }
+
+  // Nothing is loaded that the sandbox has already, either before the run or to repair it.
+  claim before Sandbox.prepare(sandbox, changes) {
+    every region in changes.load {
+      every loaded in sandbox.record.regions {
+        loaded.name != region.name or loaded.load != region.load
+      }
+    }
+  }
+
+  // Nor is anything removed that's wanted and up to date.
+  claim before Sandbox.prepare(_, changes) {
+    every region in pool.config.regions {
+      if request.regions.has(region.name) {
+        every loaded in changes.remove { loaded.name != region.name or loaded.load != region.load }
+      }
+    }
+  }
+
   wanted = pool.config.select(request.regions)
   var sandbox = pool.borrow(wanted, request.wait)
 
   started = Clock.monotonic()
   changes = Plan.of(sandbox.record.regions, wanted)
   prepare(edit sandbox, changes)
+  prove every region in wanted {
+    sandbox.record.regions.has(Loaded { name: region.name, load: region.load })
+  }
+
+  prove every name in request.regions {
+    any region in wanted { region.name == name }
+  }
+
   run = Run {
     id: "{uuid.v4(Random.bytes(16))}",
     sample: request.name,

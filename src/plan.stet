@@ -7,8 +7,6 @@ pub data Loaded is Json { name: RegionName, load: Text }
 
 // A copy is out of date once its region's command has changed.
 pub fn Loaded.is_copy_of(self, region: Region) -> Bool {
-  claim result == (@name == region.name and @load == region.load)
-
   @name == region.name and @load == region.load
 }
 
@@ -46,11 +44,7 @@ fn removal_seconds(loaded: Loaded, declared: [Region]) -> u32 {
   declared.first_where(region => region.name == loaded.name)?.remove_seconds else 0
 }
 
-pub fn loading_seconds(regions: [Region]) -> Int {
-  claim result == regions.sum(region => Int(region.load_seconds))
-
-  regions.sum(region => Int(region.load_seconds))
-}
+pub fn loading_seconds(regions: [Region]) -> Int { regions.sum(region => Int(region.load_seconds)) }
 
 pub fn Plan.seconds(self, declared: [Region]) -> Int {
   claim result

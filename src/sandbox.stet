@@ -78,6 +78,28 @@ pub fn Sandbox.prepare(edit self, changes: Plan) {
   proved require @is_trusted
   claim @is_trusted
 
+  // The record ends up with the regions that were kept and those that were loaded, and no other.
+  claim if succeeds {
+    every loaded: Loaded {
+      @record.regions.has(loaded)
+        == (((old @record.regions).has(loaded) and not changes.remove.has(loaded))
+          or any region in changes.load {
+            loaded.name == region.name and loaded.load == region.load
+          })
+    }
+  }
+
+  claim before Sandbox.load(_, region) { changes.load.has(region) }
+
+  // If this process dies partway, the next borrower can tell.
+  claim before erase(_, _) {
+    last Record.save(saved, _) returned _ and saved.state is :changing
+  }
+
+  claim before processes.run(_, _) {
+    last Record.save(saved, _) returned _ and saved.state is :changing
+  }
+
   _ = damage.restore_folder(io.Folder.open_or_create(@layout.sandboxes()), "{@number}")
 
   // The record drops a region before its files go, so that it never lists one that isn't whole.
@@ -93,6 +115,13 @@ pub fn Sandbox.prepare(edit self, changes: Plan) {
 }
 
 fn Sandbox.load(edit self, region: Region) {
+  // A region is only recorded once its command has succeeded, and its manifest has been saved.
+  claim before Record.save(_, _) {
+    last processes.run returned ending
+      and ending.exit_code == 0
+      and io.save((old @layout).manifest(old @number, region.name)) returned _
+  }
+
   @open().make_folders(region.name, durable: false)
   folder: Path = "{@layout.sandbox(@number)}/{region.name}"
   launch = Launch {
@@ -134,6 +163,15 @@ fn Sandbox.open(self) -> io.Folder {
 }
 
 fn Sandbox.erase_unlisted(self) {
+  claim if succeeds {
+    last damage.unlisted(regions: @record.regions) returned names
+      and every name in names { erase(path: name) returned _ }
+  }
+
+  claim before erase(_, name) {
+    every loaded in @record.regions { loaded.name != name }
+  }
+
   folder = @open()
   for name in damage.unlisted(folder, @record.regions) { erase(folder, name) }
 }
