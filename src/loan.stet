@@ -1,6 +1,7 @@
 // One run of a sample, from borrowing a sandbox to giving it back.
 import io
 import uuid
+import ./config { Config }
 import ./history { Run }
 import ./plan { Loaded, Plan }
 import ./pool { Pool }
@@ -30,6 +31,14 @@ pub fn run_sample(pool: Pool, request: Request) -> u8 {
         region.name == loaded.name and region.load == loaded.load
       }
     }
+  }
+
+  // It's the sandbox that was chosen for those regions.
+  claim before Sandbox.lend(sandbox, _, _) {
+    last Config.select(pool.config, request.regions) returned wanted
+      and any Pool.borrow(_, regions, _) returned chosen {
+        regions == wanted and chosen.number == sandbox.number
+      }
   }
 
   // Nothing is loaded that the sandbox has already, either before the run or to repair it.

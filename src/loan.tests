@@ -53,6 +53,19 @@ test "simultaneous samples never see each other's files" with scenarios {
   })
 }
 
+test "simultaneous runs don't hide a cheap sandbox from each other" with scenarios {
+  set_time_limit(300s)
+  world.with_pool(main.main, () => {
+    regions: [Str] = ["alps", "oslo"]
+    for region in regions { expect_pristine([region]) }
+    commands: [Str] = ["run -r oslo sample where", "status", "run -r alps sample where"]
+    results = simulate(only: [], () => tasks.map_index(3, at => run_command(commands[at])))
+    expect results[0] == CommandResult { stdout: "/here/pool/sandboxes/2\n" }
+    expect results[2] == CommandResult { stdout: "/here/pool/sandboxes/1\n" }
+    expect loads() == "alps oslo"
+  })
+}
+
 // The model's own copy of the costs in pool.json.
 table Place | load: Int | remove: Int {
   alps      | 90        | 30

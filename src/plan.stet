@@ -41,6 +41,14 @@ pub fn Plan.of(held: [Loaded], wanted: [Region]) -> Plan {
 
 // A region that's no longer declared has no declared cost.
 fn removal_seconds(loaded: Loaded, declared: [Region]) -> u32 {
+  claim if every region in declared { region.name != loaded.name } {
+    result == 0
+  } else {
+    any region in declared {
+      region.name == loaded.name and region.remove_seconds == result
+    }
+  }
+
   declared.first_where(region => region.name == loaded.name)?.remove_seconds else 0
 }
 
@@ -54,16 +62,33 @@ pub fn Plan.seconds(self, declared: [Region]) -> Int {
   loading_seconds(@load) + @remove.sum(loaded => Int(removal_seconds(loaded, declared)))
 }
 
-// A sandbox that nobody is using, and what it would take to prepare it.
+// The declared cost of turning what's held into what's wanted, worked out without a plan.
+pub spec fn declared_cost(held: [Loaded], wanted: [Region], declared: [Region]) -> Int {
+  loading = wanted.sum(region => {
+    is_held = held.any(loaded => loaded.name == region.name and loaded.load == region.load)
+    if is_held { 0 } else { Int(region.load_seconds) }
+  })
+
+  removing = held.sum(loaded => {
+    is_wanted = wanted.any(region => loaded.name == region.name and loaded.load == region.load)
+    if is_wanted { 0 } else { Int(removal_seconds(loaded, declared)) }
+  })
+
+  loading + removing
+}
+
+pub proof fn plan_has_declared_cost(held: [Loaded], wanted: [Region], declared: [Region]) {
+  claim if Plan.of(held, wanted).seconds(declared) returns seconds {
+    seconds == declared_cost(held, wanted, declared)
+  }
+}
+
+// What it would take to prepare a sandbox that nobody is using.
 pub data Offer { number: Int, seconds: Int, removals: Size, needs_verifying: Bool }
 
 // Of equally cheap sandboxes, it prefers the one that loses the fewest regions, and then one that
 // needs no verifying.
-pub fn cheapest(offers: [Offer]) -> Offer? {
-  claim (result is none) == offers.is_empty()
-  claim if result is some(chosen) {
-    offers.has(chosen) and every offer in offers { chosen.seconds <= offer.seconds }
-  }
-
-  offers.min_by(offer => (offer.seconds, offer.removals, offer.needs_verifying, offer.number))
+pub fn Offer.beats(self, other: Offer) -> Bool {
+  (@seconds, @removals, @needs_verifying, @number)
+    < (other.seconds, other.removals, other.needs_verifying, other.number)
 }

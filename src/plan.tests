@@ -30,14 +30,15 @@ test "the largest costs add up" {
   expect Plan.of([], huge).seconds(huge) == 8_589_934_590
 }
 
+fn expect_winner(winner: Offer, loser: Offer) {
+  expect winner.beats(loser) and not loser.beats(winner)
+}
+
 test "ties go to the fewest removals, then to a trusted sandbox, then to the lowest number" {
   first = Offer { number: 1, seconds: 5, removals: 0, needs_verifying: false }
   second = Offer { ..first, number: 2 }
-  expect cheapest([second, first]) == first
-  expect cheapest([Offer { ..first, needs_verifying: true }, second]) == second
-  expect cheapest([
-    Offer { ..first, removals: 1 },
-    Offer { ..second, needs_verifying: true },
-  ])?.number == 2
-  expect cheapest([first, Offer { ..second, seconds: 4, removals: 9 }])?.number == 2
+  expect_winner(first, second)
+  expect_winner(second, Offer { ..first, needs_verifying: true })
+  expect_winner(Offer { ..second, needs_verifying: true }, Offer { ..first, removals: 1 })
+  expect_winner(Offer { ..second, seconds: 4, removals: 9 }, first)
 }

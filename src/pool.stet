@@ -63,6 +63,19 @@ NoSandbox is Shown {
 pub fn Pool.borrow(self, wanted: [Region], wait: Duration) -> Sandbox {
   claim if succeeds { result.is_trusted }
 
+  // It's the winner of a survey of the whole pool, apart from those that couldn't be repaired.
+  claim if succeeds {
+    any Pool.lock_cheapest(surveyed, regions, _) returned some(chosen) {
+      identical(surveyed, self) and regions == wanted and identical(chosen, result)
+    }
+  }
+
+  claim before Pool.lock_cheapest(_, _, skipped) {
+    every number in skipped {
+      any recover(idle) failed _ { idle.number == number }
+    }
+  }
+
   started = Clock.monotonic()
   var unusable = Set<Int>()
   while unusable.size < @config.sandboxes {
@@ -107,20 +120,62 @@ fn Pool.try_lock(self, number: Int) -> Sandbox? {
   Sandbox.try_lock(@layout, number)
 }
 
+spec fn Pool.cost(self, free: Sandbox, wanted: [Region]) -> Int {
+  plan.declared_cost(free.record.regions, wanted, @config.regions)
+}
+
+type Candidate { sandbox: Sandbox, offer: Offer }
+
 fn Pool.lock_cheapest(self, wanted: [Region], skipped: Set<Int>) -> Sandbox? {
-  // Nobody locks a sandbox without the survey's lock, so those that are found free stay free.
-  _survey = io.lock(@layout.survey_lock())
-  var offers = List<Offer>()
-  for number in 1..=@config.sandboxes {
-    if skipped.has(number) { continue }
-    if Sandbox.try_lock(@layout, number) is some(free) { offers.push(@offer(free, wanted)) }
+  claim before Sandbox.try_lock(_, _) { io.lock(@layout.survey_lock()) returned _ }
+
+  // Every sandbox is tried, and the result is one that was found free.
+  claim if succeeds {
+    every number in 1..=@config.sandboxes {
+      skipped.has(number) or Sandbox.try_lock(@layout, number) returned _
+    }
   }
 
-  chosen = try plan.cheapest(offers)
-  Sandbox.try_lock(@layout, chosen.number)
+  claim if succeeds and result is some(chosen) {
+    1 <= chosen.number <= @config.sandboxes
+      and any Sandbox.try_lock(_, _) returned some(free) { identical(free, chosen) }
+  }
+
+  // None that was found free is cheaper.
+  claim if succeeds {
+    every Sandbox.try_lock(_, _) returned tried {
+      if tried is some(free) {
+        result is some(chosen) and @cost(chosen, wanted) <= @cost(free, wanted)
+      }
+    }
+  }
+
+  // Nobody tries a sandbox without the survey's lock, so nobody sees the best so far as busy.
+  _survey = io.lock(@layout.survey_lock())
+  var best: Candidate? = none
+  for number in 1..=@config.sandboxes {
+    invariant if best is some(leader) { leader.offer.seconds == @cost(leader.sandbox, wanted) }
+    invariant every Sandbox.try_lock(_, _) returned tried {
+      if tried is some(found) {
+        best is some(leader) and leader.offer.seconds <= @cost(found, wanted)
+      }
+    }
+
+    if skipped.has(number) { continue }
+    free = Sandbox.try_lock(@layout, number) else continue
+    offer = @offer(free, wanted)
+    if best is some(rival) and rival.offer.beats(offer) { continue }
+    best = Candidate { sandbox: free, offer }
+  }
+
+  winner = try take best
+  take winner.sandbox
 }
 
 fn Pool.offer(self, free: Sandbox, wanted: [Region]) -> Offer {
+  claim result.seconds == @cost(free, wanted)
+
+  proof plan.plan_has_declared_cost(free.record.regions, wanted, @config.regions)
   changes = Plan.of(free.record.regions, wanted)
   Offer {
     number: free.number,
