@@ -1,4 +1,4 @@
-// The pool's rules under crashes, disk faults and simultaneous runs, and against a plain model.
+// The pool's rules under crashes, disk faults and simultaneous runs.
 import sim
 import tasks
 import server/scenarios { CommandResult, power_loss, read_file, run_command, wait, write_file }
@@ -63,56 +63,5 @@ test "simultaneous runs don't hide a cheap sandbox from each other" with scenari
     expect results[0] == CommandResult { stdout: "/here/pool/sandboxes/2\n" }
     expect results[2] == CommandResult { stdout: "/here/pool/sandboxes/1\n" }
     expect loads() == "alps oslo"
-  })
-}
-
-// The model's own copy of the costs in pool.json.
-table Place | load: Int | remove: Int {
-  alps      | 90        | 30
-  oslo      | 20        | 1
-  rome      | 40        | 2
-}
-
-data Visit { needs: [Bool; 3], damages: Place?, litters: Bool }
-
-type Visits = List<Visit> where it.size <= 5
-
-fn model_cost(held: [Place], needed: [Place]) -> Int {
-  Place.all.sum(place => match (held.has(place), needed.has(place)) {
-    (false, true) => place.load
-    (true, false) => place.remove
-    else => 0
-  })
-}
-
-test "choices, loads and savings match a plain model" (visits: Visits) with scenarios {
-  set_time_limit(300s)
-  world.with_pool(main.main, () => {
-    var held: List<List<Place>> = [[], []], expected_loads = List<Str>(), saved = 0
-    for visit in visits {
-      needed = Place.all.filter(place => visit.needs[Int(place)])
-      damaged = needed.filter(place => visit.damages == place)
-      options = needed.map(place => "-r {place.name}").join(" ")
-      steps = damaged.map(place => "write={place.name}/index").join(" ")
-      litter = if visit.litters { "write=out" } else { "" }
-      result = run_command("run {options} sample where show {steps} {litter}")
-
-      (folder, some(listing)) = result.stdout.cut('\n') else panic("the sample didn't run")
-      chosen = if folder.ends_with("1") { 0 } else { 1 }
-      expect listing == pristine(needed.map(place => place.name))
-      expect model_cost(held[chosen], needed) <= model_cost(held[1 - chosen], needed)
-
-      for place in needed.filter(place => not held[chosen].has(place)) + damaged {
-        expected_loads.push(place.name)
-      }
-
-      saved += model_cost([], needed) - model_cost(held[chosen], needed) - model_cost([], damaged)
-      held[chosen] = needed
-    }
-
-    expect loads() == expected_loads.join(" ")
-    sign = if saved < 0 { "-" } else { "" }
-    shown = " {sign}0:{(saved.abs() / 60).zero_pad(2)}:{(saved.abs() % 60).zero_pad(2)}"
-    expect run_command("report").stdout.lines()[4].ends_with(shown)
   })
 }

@@ -57,6 +57,10 @@ fn show() {
   }
 }
 
+fn await_file(path: Path) {
+  while not io.exists(path) and tasks.sleep(10s) is :woke {}
+}
+
 // Each argument is a step, such as sleep=5 or exit=3.
 fn sample() -> u8 {
   for step in Env.args() {
@@ -69,6 +73,7 @@ fn sample() -> u8 {
       ("forbid", some(path)) => file_details.chmod(system.any_path(path), 0)
       ("link", some(path)) => file_details.make_symlink("/here/home", system.any_path(path))
       ("sleep", some(seconds)) => _ = tasks.sleep(1s * (seconds.to_int() else panic("no number")))
+      ("await", some(path)) => await_file(system.any_path(path))
       ("exit", some(code)) => return u8(code.to_int() else panic("no number"))
       else => panic("unknown step {step}")
     }

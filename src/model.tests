@@ -1,0 +1,215 @@
+// Plays drawn days in a pool's life on the real program and on a plain model of SPEC.md and
+// NOTES.md, which shares no code with it.
+import server/scenarios { HostProcess, run_command, start_command, wait, write_file }
+import ./main
+import ./world { loads, pristine }
+
+type Place = alps | oslo | rome
+type Slot = first | second | third
+
+// With so few costs, ties are common.
+table Cost | seconds: Int {
+  low      | 10
+  high     | 20
+  nothing  | 0
+}
+
+data Prices { load: Cost, remove: Cost }
+
+// What a sample does to a region that it asked for.
+type Harm = litters | changes | deletes
+type Fate = returns | stays | is_killed
+data Visit { needs: [Bool; 3], harms: [Harm?; 3], litters: Bool, fate: Fate }
+
+type Event =
+  | finish(Slot)
+  | kill(Slot)
+  | verify
+  | resize(Slot)  // Makes it the last sandbox.
+  | reprice(Place, Prices)
+  | revise(Place)    // Changes its command.
+  | withdraw(Place)  // Takes it out of pool.json, or puts it back.
+
+data Turn { event: Event?, visit: Visit }
+
+data Declared { place: Place, prices: Prices, version: Int = 0, is_listed: Bool = true }
+data Held { place: Place, version: Int }
+data Guest { visit: Visit, wanted: List<Declared>, process: HostProcess, cue: Text }
+
+// A room that has a guest and isn't busy has been abandoned.
+data Room { held: List<Held> = [], guest: Guest? = none, is_busy: Bool = false }
+
+data Model {
+  declared: List<Declared>,
+  size: Int = 3,
+  rooms: List<Room> = List.filled(3, Room {}),
+  started: Int = 0,
+  loads: List<Text> = [],
+  saved: Int = 0,
+  savings: List<Int> = [0, 0, 0],  // what each room's guest saved, until its run is reported
+}
+
+fn Declared.held(self) -> Held { Held { place: @place, version: @version } }
+
+fn Guest.spoiled(self) -> List<Declared> {
+  @wanted.filter(region => @visit.harms[Int(region.place)] is some(:changes | :deletes))
+}
+
+fn Model.write_config(self) {
+  regions = @declared.filter(region => region.is_listed).map(region => {
+    costs = "\"load_seconds\": {region.prices.load.seconds}, "
+      + "\"remove_seconds\": {region.prices.remove.seconds}"
+    "\{\"name\": \"{region.place.name}\", \"load\": \"fetch {region.version}\", {costs}}"
+  })
+
+  write_file("pool/pool.json", "\{\"sandboxes\": {@size}, \"regions\": [{regions.join(",")}]}")
+}
+
+fn Room.lacks(self, wanted: [Declared]) -> List<Declared> {
+  wanted.filter(region => not @held.has(region.held()))
+}
+
+fn Room.surplus(self, wanted: [Declared]) -> List<Held> {
+  @held.filter(held => not wanted.any(region => region.held() == held))
+}
+
+fn Model.cost(self, room: Room, wanted: [Declared]) -> Int {
+  var seconds = room.lacks(wanted).sum(region => region.prices.load.seconds)
+  for held in room.surplus(wanted) {
+    region = @declared[Int(held.place)]
+    if region.is_listed { seconds += region.prices.remove.seconds }
+  }
+
+  seconds
+}
+
+// Drops what the room's guest spoiled, and reports its run.
+fn Model.verify(edit self, at: Int) {
+  guest = @rooms[at].guest.take() else return
+  @rooms[at].held.retain(held => not guest.spoiled().any(region => region.place == held.place))
+  @saved += @savings[at]
+}
+
+fn Model.choose(edit self, wanted: [Declared]) -> Int? {
+  loop {
+    var ranks = List<(Int, Int, Bool, Int)>()
+    for at, room in @rooms[..@size] {
+      if room.is_busy { continue }
+      ranks.push((@cost(room, wanted), room.surplus(wanted).size, room.guest is not none, at))
+    }
+
+    (_, _, is_abandoned, best) = try ranks.min()
+    if not is_abandoned { return best }
+    @verify(best)
+  }
+}
+
+fn command_line(visit: Visit, wanted: [Declared], cue: Str) -> Text {
+  options = wanted.map(region => "-r {region.place.name}")
+  steps = wanted.filter_map(region => match try visit.harms[Int(region.place)] {
+    :litters => "write={region.place.name}/tiles/2"
+    :changes => "write={region.place.name}/index"
+    :deletes => "remove={region.place.name}/tiles/1"
+  })
+
+  litter = if visit.litters { "write=out" } else { "" }
+  "run --wait 1s {options.join(" ")} sample where show {steps.join(" ")} {litter} await=/here/{cue}"
+}
+
+fn Model.start(edit self, visit: Visit) {
+  wanted = @declared.filter(region => region.is_listed and visit.needs[Int(region.place)])
+  @started += 1
+  cue = "cue{@started}"
+  process = start_command(command_line(visit, wanted, cue))
+  wait(10s)
+
+  at = @choose(wanted) else {
+    expect process.exit_code() == 124 and process.stdout() == ""
+    return
+  }
+
+  listing = pristine(wanted.map(region => region.place.name))
+  expect process.stdout() == "/here/pool/sandboxes/{at + 1}\n{listing}"
+
+  for region in @rooms[at].lacks(wanted) { @loads.push(region.place.name) }
+  @savings[at] = @cost(Room {}, wanted) - @cost(@rooms[at], wanted)
+  guest = Guest { visit, wanted, process, cue }
+  @rooms[at] = Room { held: wanted.map(region => region.held()), guest, is_busy: true }
+  match visit.fate {
+    :returns => @finish(at)
+    :stays => {}
+    :is_killed => @kill(at)
+  }
+}
+
+// A run repairs its sandbox by pool.json as it was when that run began.
+fn Model.finish(edit self, at: Int) {
+  Room { guest: some(guest), is_busy: true, .. } = copy @rooms[at] else return
+  write_file(guest.cue, "")
+  expect guest.process.wait_for_exit(1m) == 0
+
+  @verify(at)
+  @rooms[at].is_busy = false
+  for region in guest.spoiled() {
+    @rooms[at].held.push(region.held())
+    @loads.push(region.place.name)
+    @saved -= region.prices.load.seconds
+  }
+}
+
+fn Model.kill(edit self, at: Int) {
+  Room { guest: some(guest), is_busy: true, .. } = @rooms[at] else return
+  guest.process.signal(:kill)
+  wait(5s)
+  @rooms[at].is_busy = false
+}
+
+fn Model.apply(edit self, event: Event) {
+  match event {
+    :finish(slot) => @finish(Int(slot))
+    :kill(slot) => @kill(Int(slot))
+    :verify => {
+      expect run_command("verify").exit_code == 0
+      for at in 0..@size {
+        if not @rooms[at].is_busy { @verify(at) }
+      }
+    }
+    :resize(last) => @size = Int(last) + 1
+    :reprice(place, prices) => @declared[Int(place)].prices = prices
+    :revise(place) => @declared[Int(place)].version += 1
+    :withdraw(place) => @declared[Int(place)].is_listed = not @declared[Int(place)].is_listed
+  }
+
+  @write_config()
+}
+
+fn clock(seconds: Int) -> Text {
+  sign = if seconds < 0 { "-" } else { "" }
+  "{sign}0:{(seconds.abs() / 60).zero_pad(2)}:{(seconds.abs() % 60).zero_pad(2)}"
+}
+
+fn Model.check_report(self) {
+  expect run_command("report").stdout.lines()[4].ends_with(" {clock(@saved)}")
+}
+
+test "the pool does as a plain model does" (prices: [Prices; 3], turns: [Turn; 10]) with scenarios {
+  set_time_limit(600s)
+  world.with_pool(main.main, () => {
+    var model = Model {
+      declared: Place.all.map(place => Declared { place, prices: prices[Int(place)] }),
+    }
+
+    model.write_config()
+    for turn in turns {
+      if turn.event is some(event) { model.apply(event) }
+      model.start(turn.visit)
+      expect loads() == model.loads.join(" ")
+    }
+
+    model.check_report()
+    for at in 0..3 { model.finish(at) }
+    model.apply(:resize(:third))
+    model.apply(:verify)
+    model.check_report()
+  })
+}
