@@ -41,6 +41,16 @@ pub fn run_sample(pool: Pool, request: Request) -> u8 {
       }
   }
 
+  // The run goes on record under its own name, with the declared costs.
+  claim before Sandbox.lend(_, run, _) {
+    run.sample == request.name
+      and any Pool.borrow(_, wanted, _) returned chosen {
+        run.from_scratch_seconds == plan.declared_cost([], wanted, pool.config.regions)
+          and run.preparation_seconds
+            == plan.declared_cost(chosen.record.regions, wanted, pool.config.regions)
+      }
+  }
+
   // Nothing is loaded that the sandbox has already, either before the run or to repair it.
   claim before Sandbox.prepare(sandbox, changes) {
     every region in changes.load {
@@ -64,6 +74,7 @@ pub fn run_sample(pool: Pool, request: Request) -> u8 {
 
   started = Clock.monotonic()
   changes = Plan.of(sandbox.record.regions, wanted)
+  proof plan.plan_has_declared_cost(sandbox.record.regions, wanted, pool.config.regions)
   prepare(edit sandbox, changes)
   prove every region in wanted {
     sandbox.record.regions.has(Loaded { name: region.name, load: region.load })

@@ -22,13 +22,53 @@ pub data Times {
   measured: Duration = 0s,
 }
 
-pub type Report { run_ids: Set<Text>, times: Times, samples: Map<Text, SampleTotals> }
+pub type Report {
+  run_ids: Set<Text>,
+  times: Times,
+  samples: Map<Text, SampleTotals>,
+  counted: ProofOnly<List<Entry>> = proof_only([]),
+}
+  // Each run is counted once.
+  claim every id: Text {
+    @counted.count(entry => entry.run.id == id) == if @run_ids.has(id) { 1 } else { 0 }
+  }
+  claim @run_ids.size == @counted.size
+  // The times are the sums over those runs.
+  claim @times.from_scratch_seconds == @counted.sum(entry => entry.run.from_scratch_seconds)
+  claim @times.preparation_seconds == @counted.sum(entry => entry.run.preparation_seconds)
+  claim @times.reload_seconds == @counted.sum(entry => entry.reload_seconds)
+  // A sample's row adds up its own runs, and nobody else's.
+  claim every sample: Text {
+    is_row_of(
+      @samples.get(sample) else SampleTotals {},
+      @counted.filter(entry => entry.run.sample == sample),
+    )
+  }
 
-pub fn Report.new() -> Report { Report { run_ids: Set(), times: Times {}, samples: Map() } }
+spec fn is_row_of(row: SampleTotals, runs: [Entry]) -> Bool {
+  row.runs == runs.size
+    and row.messy_runs == runs.count(
+      run => run.mess.added + run.mess.changed + run.mess.missing > 0 or run.left_processes
+    )
+    and row.abandoned_runs == runs.count(run => run.exit_code is none)
+    and row.runs_leaving_processes == runs.count(run => run.left_processes)
+    and row.added == runs.sum(run => run.mess.added)
+    and row.changed == runs.sum(run => run.mess.changed)
+    and row.missing == runs.sum(run => run.mess.missing)
+    and row.reload_seconds == runs.sum(run => run.reload_seconds)
+}
+
+pub fn Report.new() -> Report {
+  claim result.counted.is_empty()
+
+  Report { run_ids: Set(), times: Times {}, samples: Map() }
+}
 
 // A run has a second entry if its repair was cut short. Only the first saw all of its mess.
 pub fn Report.add(edit self, entry: Entry) {
   // A run counts once, and only against its own sample.
+  claim @counted
+    == if (old @run_ids).has(entry.run.id) { old @counted } else { old @counted + [entry] }
   claim @run_ids.has(entry.run.id)
   claim every id: Text {
     if (old @run_ids).has(id) { @run_ids.has(id) }
@@ -40,6 +80,7 @@ pub fn Report.add(edit self, entry: Entry) {
   }
 
   if not @run_ids.add(entry.run.id) { return }
+  @counted = proof_only(@counted + [entry])
   @times.add(entry)
   @samples.get_or_insert(entry.run.sample, SampleTotals {}).add(entry)
 }
@@ -52,8 +93,12 @@ fn Times.add(edit self, entry: Entry) {
 }
 
 // This is negative if removals and reloads have cost more than reuse has gained.
-fn Times.saved_seconds(self) -> i128 {
-  @from_scratch_seconds - @preparation_seconds - @reload_seconds
+fn Report.saved_seconds(self) -> i128 {
+  claim result == @counted.sum(
+    entry => entry.run.from_scratch_seconds - entry.run.preparation_seconds - entry.reload_seconds
+  )
+
+  @times.from_scratch_seconds - @times.preparation_seconds - @times.reload_seconds
 }
 
 fn SampleTotals.add(edit self, entry: Entry) {
@@ -76,7 +121,7 @@ fn Report.format_times(self) -> Text {
     ["Loading every run from scratch", clock_time(@times.from_scratch_seconds)],
     ["  less loading and removing what differed", clock_time(@times.preparation_seconds)],
     ["  less reloading after damage", clock_time(@times.reload_seconds)],
-    ["Loading time saved, by declared costs", clock_time(@times.saved_seconds())],
+    ["Loading time saved, by declared costs", clock_time(@saved_seconds())],
     ["Measured time preparing and verifying", clock_time(@times.measured.seconds())],
   ]
   unicode.format_table(rows, [:left, :right])

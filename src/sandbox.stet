@@ -209,6 +209,21 @@ pub fn Sandbox.verify(edit self, back: Return?) -> Damage {
     last Record.save(@record, @layout.record(@number)) returned _
   }
 
+  // The mess that was found is put down to the run that the sandbox was lent to.
+  claim before Entry.append_to(entry, file) {
+    file == (old @layout).history()
+      and old @record.state == :lent(entry.run)
+      and last damage.inspect returned found
+      and entry.mess.added == found.differences.added.size
+      and entry.mess.changed == found.differences.changed.size
+      and entry.mess.missing == found.differences.missing.size
+  }
+
+  // That's tried before the evidence goes, and isn't repeated once it has worked.
+  claim before erase(_, _) { old @record.state is not :lent(_) or Entry.append_to called }
+  claim if succeeds and old @record.state is :lent(_) { Entry.append_to called }
+  claim before Entry.append_to(_, _) { Entry.append_to never returned _ }
+
   // It can't come to be trusted by a check that failed.
   claim if fails { @is_trusted == old @is_trusted }
 
