@@ -17,9 +17,15 @@ table Cost | seconds: Int {
 data Prices { load: Cost, remove: Cost }
 
 // What a sample does to a region that it asked for.
-type Harm = litters | changes | deletes
+table Harm | verb: Str | path: Str {
+  litters  | "write"   | "tiles/2"
+  changes  | "write"   | "index"
+  deletes  | "remove"  | "tiles/1"
+}
+
 type Fate = returns | stays | is_killed
-data Visit { needs: [Bool; 3], harms: [Harm?; 3], litters: Bool, fate: Fate }
+type Name = route | search | tiles
+data Visit { name: Name, needs: [Bool; 3], harms: [Harm?; 3], litters: Bool, fate: Fate }
 
 type Event =
   | finish(Slot)
@@ -34,7 +40,17 @@ data Turn { event: Event?, visit: Visit }
 
 data Declared { place: Place, prices: Prices, version: Int = 0, is_listed: Bool = true }
 data Held { place: Place, version: Int }
-data Guest { visit: Visit, wanted: List<Declared>, process: HostProcess, cue: Text }
+
+data Guest {
+  visit: Visit,
+  wanted: List<Declared>,
+  preparation: Int,
+  process: HostProcess,
+  cue: Text,  // the file that its sample waits for
+}
+
+// A run whose sandbox has been verified, which puts it in the report.
+data Past { guest: Guest, is_abandoned: Bool }
 
 // A room that has a guest and isn't busy has been abandoned.
 data Room { held: List<Held> = [], guest: Guest? = none, is_busy: Bool = false }
@@ -45,14 +61,25 @@ data Model {
   rooms: List<Room> = List.filled(3, Room {}),
   started: Int = 0,
   loads: List<Text> = [],
-  saved: Int = 0,
-  savings: List<Int> = [0, 0, 0],  // what each room's guest saved, until its run is reported
+  past: List<Past> = [],
 }
 
 fn Declared.held(self) -> Held { Held { place: @place, version: @version } }
 
 fn Guest.spoiled(self) -> List<Declared> {
   @wanted.filter(region => @visit.harms[Int(region.place)] is some(:changes | :deletes))
+}
+
+fn load_seconds(regions: [Declared]) -> Int { regions.sum(region => region.prices.load.seconds) }
+
+// The paths to which its sample does this harm.
+fn Guest.paths(self, harm: Harm) -> List<Text> { @visit.paths(@wanted, harm) }
+
+fn Visit.paths(self, wanted: [Declared], harm: Harm) -> List<Text> {
+  harmed = wanted.filter(region => @harms[Int(region.place)] == harm)
+  var paths = harmed.map(region => "{region.place.name}/{harm.path}")
+  if harm is :litters and @litters { paths.push("out") }
+  paths
 }
 
 fn Model.write_config(self) {
@@ -74,7 +101,7 @@ fn Room.surplus(self, wanted: [Declared]) -> List<Held> {
 }
 
 fn Model.cost(self, room: Room, wanted: [Declared]) -> Int {
-  var seconds = room.lacks(wanted).sum(region => region.prices.load.seconds)
+  var seconds = load_seconds(room.lacks(wanted))
   for held in room.surplus(wanted) {
     region = @declared[Int(held.place)]
     if region.is_listed { seconds += region.prices.remove.seconds }
@@ -87,7 +114,7 @@ fn Model.cost(self, room: Room, wanted: [Declared]) -> Int {
 fn Model.verify(edit self, at: Int) {
   guest = @rooms[at].guest.take() else return
   @rooms[at].held.retain(held => not guest.spoiled().any(region => region.place == held.place))
-  @saved += @savings[at]
+  @past.push(Past { guest, is_abandoned: not @rooms[at].is_busy })
 }
 
 fn Model.choose(edit self, wanted: [Declared]) -> Int? {
@@ -106,14 +133,9 @@ fn Model.choose(edit self, wanted: [Declared]) -> Int? {
 
 fn command_line(visit: Visit, wanted: [Declared], cue: Str) -> Text {
   options = wanted.map(region => "-r {region.place.name}")
-  steps = wanted.filter_map(region => match try visit.harms[Int(region.place)] {
-    :litters => "write={region.place.name}/tiles/2"
-    :changes => "write={region.place.name}/index"
-    :deletes => "remove={region.place.name}/tiles/1"
-  })
-
-  litter = if visit.litters { "write=out" } else { "" }
-  "run --wait 1s {options.join(" ")} sample where show {steps.join(" ")} {litter} await=/here/{cue}"
+  steps = Harm.all.flat_map(harm => visit.paths(wanted, harm).map(path => "{harm.verb}={path}"))
+  "run --name {visit.name.name} --wait 1s {options.join(" ")} "
+    + "sample where show {steps.join(" ")} await=/here/{cue}"
 }
 
 fn Model.start(edit self, visit: Visit) {
@@ -132,8 +154,7 @@ fn Model.start(edit self, visit: Visit) {
   expect process.stdout() == "/here/pool/sandboxes/{at + 1}\n{listing}"
 
   for region in @rooms[at].lacks(wanted) { @loads.push(region.place.name) }
-  @savings[at] = @cost(Room {}, wanted) - @cost(@rooms[at], wanted)
-  guest = Guest { visit, wanted, process, cue }
+  guest = Guest { visit, wanted, preparation: @cost(@rooms[at], wanted), process, cue }
   @rooms[at] = Room { held: wanted.map(region => region.held()), guest, is_busy: true }
   match visit.fate {
     :returns => @finish(at)
@@ -153,7 +174,6 @@ fn Model.finish(edit self, at: Int) {
   for region in guest.spoiled() {
     @rooms[at].held.push(region.held())
     @loads.push(region.place.name)
-    @saved -= region.prices.load.seconds
   }
 }
 
@@ -188,8 +208,44 @@ fn clock(seconds: Int) -> Text {
   "{sign}0:{(seconds.abs() / 60).zero_pad(2)}:{(seconds.abs() % 60).zero_pad(2)}"
 }
 
+fn Past.reloading(self) -> Int {
+  if @is_abandoned { 0 } else { load_seconds(@guest.spoiled()) }
+}
+
+fn Past.mess(self) -> List<Text> { Harm.all.flat_map(harm => @guest.paths(harm)) }
+
+// `row` is the sample's line in the report, in words. A sample that was always tidy has none.
+fn check_row(row: [Text], runs: [Past]) {
+  messy = runs.filter(run => not run.mess().is_empty())
+  abandoned = runs.count(run => run.is_abandoned)
+  if messy.is_empty() and abandoned == 0 {
+    expect row.is_empty()
+    return
+  }
+
+  paths = Harm.all.map(harm => "{runs.sum(run => run.guest.paths(harm).size)}").join(" ")
+  reloading = clock(runs.sum(run => run.reloading()))
+  expect row.size == 10
+  expect row[1..9].join(" ") == "{runs.size} {messy.size} {abandoned} 0 {paths} {reloading}"
+  expect if messy.last() is some(latest) { latest.mess().has(row[9]) } else { row[9] == "-" }
+}
+
 fn Model.check_report(self) {
-  expect run_command("report").stdout.lines()[4].ends_with(" {clock(@saved)}")
+  result = run_command("report")
+  expect result.exit_code == 0 and result.stderr == ""
+  lines = result.stdout.lines().map(line => line.words().map(word => copy word))
+
+  from_scratch = @past.sum(run => load_seconds(run.guest.wanted))
+  preparation = @past.sum(run => run.guest.preparation)
+  reloading = @past.sum(run => run.reloading())
+  times = [from_scratch, preparation, reloading, from_scratch - preparation - reloading]
+  expect lines[0].join(" ") == "Runs {@past.size}"
+  for at, seconds in times { expect lines[at + 1].last() == clock(seconds) }
+
+  for name in Name.all {
+    row = lines.first_where(words => words.first() == name.name) else []
+    check_row(row, @past.filter(run => run.guest.visit.name == name))
+  }
 }
 
 test "the pool does as a plain model does" (prices: [Prices; 3], turns: [Turn; 10]) with scenarios {
