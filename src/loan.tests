@@ -1,7 +1,9 @@
 // The pool's rules under crashes, disk faults and simultaneous runs.
 import sim
 import tasks
-import server/scenarios { CommandResult, power_loss, read_file, run_command, wait, write_file }
+import server/scenarios {
+  CommandResult, power_loss, read_file, run_command, start_command, wait, write_file,
+}
 import ./main
 import ./world { loads, pool_json, pristine }
 
@@ -18,13 +20,67 @@ fn expect_pristine(regions: [Str]) {
   expect result.exit_code == 0 and result.stdout == pristine(regions)
 }
 
-test "whatever fails during a messy run, the next sample finds just its regions" with scenarios {
-  set_time_limit(300s)
+const messy_run = "run --name vandal -r alps -r oslo sample write=out write=alps/index"
+
+// Returns the numbers in a sample's row of the report, from Runs to Missing.
+fn counts_for(sample: Str) -> List<Int>? {
+  report = run_command("report").stdout
+  row = try report.lines().first_where(line => line.starts_with("{sample} "))
+  row.words().filter_map(word => word.to_int())
+}
+
+// The next sample finds just its regions and isn't blamed, and the messy run counts at most once.
+fn expect_recovery() {
+  expect_pristine(["alps", "oslo"])
+  expect counts_for("witness") is none
+  if counts_for("vandal") is some(counts) { expect counts[0] == 1 }
+}
+
+fn try_messy_run(only: [sim.FaultKind] = sim.FaultKind.all, except: [sim.FaultKind] = []) {
   with_one_sandbox(() => {
     expect_pristine(["alps", "rome"])
-    _ = simulate(() => run_command("run -r alps -r oslo sample write=out write=alps/index"))
-    expect_pristine(["alps", "oslo"])
-    expect not run_command("report").stdout.contains("witness")
+    _ = simulate(only: only, except: except, () => run_command(messy_run))
+    expect_recovery()
+  })
+}
+
+// One search tries only about a thousand faults, so these two share the kinds between them.
+test "whatever error a messy run meets, the next sample finds just its regions" with scenarios {
+  set_time_limit(300s)
+  try_messy_run(only: [:error])
+}
+
+test "whatever else befalls a messy run, the next sample finds just its regions" with scenarios {
+  set_time_limit(300s)
+  try_messy_run(except: [:error])
+}
+
+// The mess is synced, so that a power cut can't clear it up.
+fn abandon_a_mess() {
+  borrower = start_command("{messy_run} sync sleep=3600")
+  wait(10s)
+  borrower.signal(:kill)
+  wait(1s)
+}
+
+test "whatever fails in verifying an abandoned sandbox, its mess reaches nobody" with scenarios {
+  set_time_limit(300s)
+  with_one_sandbox(() => {
+    abandon_a_mess()
+    rescuer = simulate(() => run_command("run --name rescuer -r oslo sample show"))
+    expect pristine(["oslo"]).starts_with(rescuer.stdout)
+    expect_recovery()
+  })
+}
+
+test "a kill or a power cut while it's verified doesn't change who is blamed" with scenarios {
+  set_time_limit(300s)
+  with_one_sandbox(() => {
+    abandon_a_mess()
+    _ = simulate(only: [:crash, :power_loss], () => run_command("verify"))
+    expect_recovery()
+    expect counts_for("vandal") == [1, 1, 1, 0, 1, 1, 0]
+    expect loads() == "alps oslo alps"
   })
 }
 

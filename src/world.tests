@@ -68,6 +68,7 @@ fn sample() -> u8 {
     match (verb, operand) {
       ("where", none) => Console.print(io.real_path("."))
       ("show", none) => show()
+      ("sync", none) => io.sync_tree(".")
       ("write", some(path)) => io.save(system.any_path(path), "junk", durable: false)
       ("remove", some(path)) => io.remove_tree(system.any_path(path), durable: false)
       ("forbid", some(path)) => file_details.chmod(system.any_path(path), 0)
