@@ -5,12 +5,13 @@ import settings
 import sockets
 import tasks
 import ./damage { Damage }
+import ./erasing
 import ./history
 import ./loan
 import ./pool { Pool }
 import ./processes
 import ./report { Report }
-import ./sandbox { Sample }
+import ./sandbox { Sample, Sandbox }
 import ./status
 
 // Lends sandbox folders, loaded with map regions, to sample runs.
@@ -44,6 +45,12 @@ RunOptions is cli.Cli {
 // As with env and timeout, these codes are unlikely to be mistaken for a sample's own.
 const none_free: u8 = 124
 const own_failure: u8 = 125
+
+// A new command can't erase files or start a program without going through the functions that have
+// claims about when they may.
+claim never uses erasing.erase except [Sandbox.verify, Sandbox.erase_unlisted]
+claim never uses io.Folder.remove_tree except [erasing.erase]
+claim never uses programs except [Sandbox.lend, Sandbox.load]
 
 const time_to_stop = processes.grace * 2
 

@@ -56,6 +56,15 @@ pub fn CannotStart.exit_code(self) -> u8 {
 // killed, the supervisor kills them all first. The descendants inherit the lock too, in case it's
 // the supervisor that's killed.
 pub fn run(launch: Launch, lock_path: Path) -> Ending {
+  // The lock is taken before the command starts, and again once its processes have let go of it.
+  claim before exec.start(_, options) {
+    io.lock(lock_path) returned _ and options.group is :tree(_)
+  }
+
+  claim if succeeds {
+    after watch returned _ { io.lock(lock_path) returned _ }
+  }
+
   if Exec.adopt_orphans() is :failed(reason) { fail reason }
 
   // A shell may have given this process children of its own, as with `> >(tee log)`.

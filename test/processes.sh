@@ -49,6 +49,11 @@ expect_exit 4 sandpool run --linger 100ms -r alps sh -c \
   '"$HERE/daemon" & until [ -s "$HERE/daemon.pid" ]; do sleep 0.1; done; exit 4'
 daemon_is_gone || fail "the daemon outlived --linger"
 
+echo "the report says that both samples left processes, and blames the first for its child's mess"
+sandpool report > out
+grep -Eq 'exit 3 +1 +1 +0 +1 +1 +0 +0 +0:00:00 +late$' out || fail "$(cat out)"
+grep -Eq 'exit 4 +1 +1 +0 +1 +0 +0 +0 +0:00:00 +-$' out || fail "$(cat out)"
+
 for signal in TERM:143 KILL:137; do
   echo "after ${signal%:*}, the sandbox is only lent again once its processes are gone"
   start_run 'echo junk > alps/tiles/1; touch "$HERE/damaged"; sleep 60'
