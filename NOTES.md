@@ -27,6 +27,7 @@ The spec is a short brief. These are the readings that the program follows.
 - A sandbox that was left clean is trusted if it still has its regions' folders and nothing else. Deeper changes that were made by hand are found by `verify`, or else blamed on the next sample.
 - A sandbox that can't be repaired, as when something is mounted in it, is passed over with a warning. The run fails only if they all are.
 - If a load fails, the sample doesn't run, and the attempt isn't in the report. If a repair fails, there's a warning, and the sample's exit code stands.
+- A loader is trusted to leave the other regions alone. If it changes one, the sample finds that change, and is blamed for it.
 - A loader prints to standard error. Its leftover processes are waited for, whatever `--linger` says.
 - SIGINT, SIGTERM, SIGHUP or SIGQUIT sends the sample SIGTERM, and SIGKILL 3 seconds later. Killing sandpool kills the sample's processes. Either way the sandbox is abandoned, and the run is in the report once it has been verified.
 - A sample gets sandpool's standard input, unless that's a terminal. One that reads from the terminal itself is killed.
