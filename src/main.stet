@@ -50,6 +50,7 @@ const own_failure: u8 = 125
 // claims about when they may.
 claim never uses erasing.erase except [Sandbox.verify, Sandbox.erase_unlisted]
 claim never uses io.Folder.remove_tree except [erasing.erase]
+claim never uses io.remove_tree
 claim never uses programs except [Sandbox.lend, Sandbox.load]
 
 const time_to_stop = processes.grace * 2

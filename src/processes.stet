@@ -58,7 +58,7 @@ pub fn CannotStart.exit_code(self) -> u8 {
 pub fn run(launch: Launch, lock_path: Path) -> Ending {
   // The lock is taken before the command starts, and again once its processes have let go of it.
   claim before exec.start(_, options) {
-    io.lock(lock_path) returned _ and options.group is :tree(_)
+    io.lock(lock_path) returned _ and options.group is :tree(_) and options.folder == launch.folder
   }
 
   claim if succeeds {
