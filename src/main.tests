@@ -285,6 +285,20 @@ test "an abandoned mess is blamed on the sample that made it" with scenarios {
   })
 }
 
+test "a signal that comes before a mess is in the history doesn't wipe it out" with scenarios {
+  with_pool(() => {
+    _ = start_command("where hold=pool/history.jsonl", program: "sample")
+    borrower = start_command("run -r alps sample write=out")
+    wait(10s)
+    borrower.signal(:term)
+    expect borrower.wait_for_exit(5s) == 143
+
+    wait(1m)
+    expect run_command("verify").exit_code == 0
+    expect entries().map(entry => entry.mess) == [Mess { added: 1, example: "out" }]
+  })
+}
+
 test "a sandbox is repaired even if the history can't be written" with scenarios {
   with_pool(() => {
     write_file("pool/history.jsonl/in the way", "")

@@ -61,6 +61,11 @@ fn await_file(path: Path) {
   while not io.exists(path) and tasks.sleep(10s) is :woke {}
 }
 
+fn hold_for_a_minute(path: Path) {
+  _lock = io.lock(path)
+  _ = tasks.sleep(1m)
+}
+
 // Each argument is a step, such as sleep=5 or exit=3.
 fn sample() -> u8 {
   for step in Env.args() {
@@ -75,6 +80,7 @@ fn sample() -> u8 {
       ("link", some(path)) => file_details.make_symlink("/here/home", system.any_path(path))
       ("sleep", some(seconds)) => _ = tasks.sleep(1s * (seconds.to_int() else panic("no number")))
       ("await", some(path)) => await_file(system.any_path(path))
+      ("hold", some(path)) => hold_for_a_minute(system.any_path(path))
       ("exit", some(code)) => return u8(code.to_int() else panic("no number"))
       else => panic("unknown step {step}")
     }
