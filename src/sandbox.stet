@@ -224,8 +224,14 @@ pub fn Sandbox.verify(edit self, back: Return?) -> Damage {
       and entry.mess.missing == found.differences.missing.size
   }
 
-  // That's tried before the evidence goes, and isn't repeated once it has worked.
-  claim before erase(_, _) { old @record.state is not :lent(_) or Entry.append_to called }
+  // The evidence only goes once that has worked, or the disk has refused it. Being told to stop is
+  // no reason, since the next borrower can do it. It isn't repeated once it has worked.
+  claim before erase(_, _) {
+    old @record.state is not :lent(_)
+      or Entry.append_to returned _
+      or any Entry.append_to(_, _) failed e { e.reason is not :canceled }
+  }
+
   claim if succeeds and old @record.state is :lent(_) { Entry.append_to called }
   claim before Entry.append_to(_, _) { Entry.append_to never returned _ }
 
