@@ -274,9 +274,13 @@ fn Sandbox.history_entry(self, found: Damage, back: Return?, took: Duration) -> 
   }
 }
 
-// Returns the reason if it couldn't.
+// Returns the reason if the disk refused it.
 fn Sandbox.try_to_note(self, entry: Entry) -> io.Error? {
-  entry.append_to(@layout.history()) catch e { return e }
+  entry.append_to(@layout.history()) catch e {
+    if e.reason is :canceled { fail e }
+    return e
+  }
+
   none
 }
 
