@@ -106,6 +106,49 @@ test "after a failed load, the sample doesn't run and no part of the region stay
   })
 }
 
+fn give_oslos_loader(steps: Str) {
+  sloppy = pool_json.replace(`oslo", "load": "fetch`, "oslo\", \"load\": \"fetch {steps}")
+  write_file("pool/pool.json", sloppy)
+}
+
+test "a load that damages another region has failed, and the sample doesn't run" with scenarios {
+  steps = each("write=../alps/index", "remove=../alps", "forbid=../alps/tiles")
+  with_pool(() => {
+    give_oslos_loader(steps)
+    expect run_command("run -r alps -r oslo sample show") == CommandResult {
+      exit_code: 125,
+      stderr: "sandpool: a loader damaged the region alps, which wasn't its own\n",
+    }
+
+    expect run_command("status").stdout.lines()[1] == "1        free   oslo"
+    expect entries().is_empty()
+  })
+}
+
+test "what a loader leaves in another region reaches no sample" with scenarios {
+  with_pool(() => {
+    give_oslos_loader("write=../alps/extra")
+    expect run_command("run -r alps -r oslo sample show") == CommandResult {
+      stdout: pristine(["alps", "oslo"]),
+      stderr: "sandpool: repairing a loader's mess: 1 added, 0 changed, 0 missing\n",
+    }
+
+    expect entries().map(entry => entry.mess) == [Mess {}]
+  })
+}
+
+test "nor does the damage from a load that fails, or from one that repairs" with scenarios {
+  is_repair = each(false, true)
+  with_pool(() => {
+    give_oslos_loader("write=../alps/index {if is_repair { "" } else { "exit=7" }}")
+    if is_repair { expect sandbox_for("-r oslo") == "1" }
+    expect run_command("run -r alps -r oslo sample remove=oslo/index").exit_code
+      == if is_repair { 0 } else { 125 }
+
+    expect run_command("run -r alps sample show") == CommandResult { stdout: pristine(["alps"]) }
+  })
+}
+
 test "a region that isn't declared is refused" with scenarios {
   with_pool(() => {
     expect run_command("run -r mars sample show")

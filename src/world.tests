@@ -32,7 +32,8 @@ fn play(program: Str) -> u8 {
   (if program == "sh" { loader() } else { sample() }) catch e { io.report(99, "{program}: {e}") }
 }
 
-// Takes two seconds, and fails halfway if there's a file named offline.
+// Takes two seconds, and fails halfway if there's a file named offline. It ends with any steps that
+// are in its command, as in `fetch write=../alps/index`.
 fn loader() -> u8 {
   region = Env.get("SANDPOOL_REGION") else panic("a loader is told its region")
   io.make_folders("tiles", durable: false)
@@ -42,7 +43,7 @@ fn loader() -> u8 {
 
   io.save("index", "1", durable: false)
   io.update("/here/loads", before => concat([before else [], "{region} "]))
-  0
+  perform("{Env.args()[1]}".words().filter(word => word.has('=')).map(word => copy word))
 }
 
 // What a sample's `show` prints in a sandbox that has just these regions, as they were loaded.
@@ -66,10 +67,12 @@ fn hold_for_a_minute(path: Path) {
   _ = tasks.sleep(1m)
 }
 
-// Each argument is a step, such as sleep=5 or exit=3.
-fn sample() -> u8 {
-  for step in Env.args() {
-    (verb, operand) = "{step}".cut('=')
+fn sample() -> u8 { perform(Env.args().map(step => "{step}")) }
+
+// Follows steps such as sleep=5 or exit=3, and returns the exit code.
+fn perform(steps: [Text]) -> u8 {
+  for step in steps {
+    (verb, operand) = step.cut('=')
     match (verb, operand) {
       ("where", none) => Console.print(io.real_path("."))
       ("show", none) => show()
