@@ -117,7 +117,7 @@ test "a load that damages another region has failed, and the sample doesn't run"
     give_oslos_loader(steps)
     expect run_command("run -r alps -r oslo sample show") == CommandResult {
       exit_code: 125,
-      stderr: "sandpool: a loader damaged the region alps, which wasn't its own\n",
+      stderr: "sandpool: the region alps was found damaged after another was loaded\n",
     }
 
     expect run_command("status").stdout.lines()[1] == "1        free   oslo"
@@ -130,7 +130,7 @@ test "what a loader leaves in another region reaches no sample" with scenarios {
     give_oslos_loader("write=../alps/extra")
     expect run_command("run -r alps -r oslo sample show") == CommandResult {
       stdout: pristine(["alps", "oslo"]),
-      stderr: "sandpool: repairing a loader's mess: 1 added, 0 changed, 0 missing\n",
+      stderr: "sandpool: repairing a mess that was found after loading: 1 added, 0 changed, 0 missing\n",
     }
 
     expect entries().map(entry => entry.mess) == [Mess {}]
@@ -140,7 +140,7 @@ test "what a loader leaves in another region reaches no sample" with scenarios {
 test "nor does the damage from a load that fails, or from one that repairs" with scenarios {
   is_repair = each(false, true)
   with_pool(() => {
-    give_oslos_loader("write=../alps/index {if is_repair { "" } else { "exit=7" }}")
+    give_oslos_loader("remove=../alps/index {if is_repair { "" } else { "exit=7" }}")
     if is_repair { expect sandbox_for("-r oslo") == "1" }
     expect run_command("run -r alps -r oslo sample remove=oslo/index").exit_code
       == if is_repair { 0 } else { 125 }

@@ -67,16 +67,24 @@ fn lock_if_free(path: Path) -> io.Lock? {
   io.lock(path, 0s) catch io.Error { reason: :busy, .. } { none }
 }
 
-pub data LoadFailed { region: Text, exit_code: u8 }
+pub type LoadFailed = exited(region: Text, exit_code: u8) | spoiled(region: Text)
 
 LoadFailed is Shown {
-  fn text(self) -> LogLine { "loading {@region} failed with exit code {@exit_code}" }
+  fn text(self) -> LogLine {
+    match self {
+      :exited(region, exit_code) => "loading {region} failed with exit code {exit_code}"
+      :spoiled(region) => "the region {region} was found damaged after another was loaded"
+    }
+  }
 }
 
-// If a region fails to load, those that were loaded before it are kept.
+// If a region fails to load, those that were loaded before it are kept, but have to be verified.
 pub fn Sandbox.prepare(edit self, changes: Plan) {
   proved require @is_trusted
-  claim @is_trusted
+  claim if succeeds { @is_trusted }
+  claim if succeeds {
+    after processes.run(_, _) returned _ { Sandbox.verify returned _ }
+  }
 
   // The record ends up with the regions that were kept and those that were loaded, and no other.
   claim if succeeds {
@@ -111,7 +119,19 @@ pub fn Sandbox.prepare(edit self, changes: Plan) {
   @record.regions.retain(loaded => not changes.remove.has(loaded))
   @save_state(:changing)
   @erase_unlisted()
-  for region in changes.load { @load(region) }
+  for region in changes.load {
+    invariant @record.state is :changing
+    invariant last Record.save(saved, _) returned _ and saved.state is :changing
+    invariant any Sandbox.erase_unlisted(swept) returned _ {
+      swept.record.regions == @record.regions
+    }
+
+    invariant not @is_trusted or processes.run never called
+
+    @load(region)
+  }
+
+  if not @is_trusted { @verify_loading() }
 
   // Otherwise a power cut during the run could undo these changes, and the sample would be blamed.
   if not (changes.load.is_empty() and changes.remove.is_empty()) {
@@ -127,6 +147,7 @@ fn Sandbox.load(edit self, region: Region) {
       and io.save((old @layout).manifest(old @number, region.name)) returned _
   }
 
+  @is_trusted = false
   @open().make_folders(region.name, durable: false)
   folder: Path = "{@layout.sandbox(@number)}/{region.name}"
   launch = Launch {
@@ -149,7 +170,19 @@ fn Sandbox.load(edit self, region: Region) {
   }
 
   @erase_unlisted()
-  if exit_code != 0 { fail LoadFailed { region: region.name, exit_code } }
+  if exit_code != 0 { fail LoadFailed.exited(region.name, exit_code) }
+}
+
+// A loader may have strayed into the other regions. One that it spoiled isn't loaded again here,
+// since two loaders could undo each other's work forever.
+fn Sandbox.verify_loading(edit self) {
+  claim if succeeds { @is_trusted and @record.regions == old @record.regions }
+
+  found = @verify(none)
+  if found.spoiled.first() is some(region) { fail LoadFailed.spoiled(region) }
+  if not found.differences.is_empty() {
+    Log.line("sandpool: repairing a mess that was found after loading: {found.differences}")
+  }
 }
 
 fn Sandbox.open(self) -> io.Folder {
