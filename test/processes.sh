@@ -9,6 +9,7 @@ export HERE="$PWD"
 # folder. It writes in the sandbox when the file go appears, and gives up after a minute.
 cat > daemon <<'END'
 #!/bin/bash
+[ -z "$STUBBORN" ] || trap '' TERM
 exec 100>&- < /dev/null > /dev/null 2>&1
 cd / && exec env -i setsid /bin/sh -c '
   echo $$ > "$0/daemon.pid"
@@ -71,6 +72,20 @@ eventually test -s supervisor.pid
 kill -s KILL "$(cat supervisor.pid)"
 expect_run_exit 137
 daemon_is_gone || fail "the daemon outlived its supervisor"
+expect_pristine
+
+echo "it does so too if it was already stopping the sample"
+rm supervisor.pid
+export STUBBORN=yes
+start_run '
+  trap "touch \"$HERE/stopping\"" TERM; echo $PPID > "$HERE/supervisor.pid"; sleep 60; sleep 60'
+eventually test -s supervisor.pid
+kill -s TERM "$run"
+eventually test -e stopping
+kill -s KILL "$(cat supervisor.pid)"
+expect_run_exit 143
+daemon_is_gone || fail "the daemon outlived a supervisor that was stopping it"
+unset STUBBORN
 expect_pristine
 
 echo "if both are killed at once, a child still holds the sandbox by the lock that it inherited"
