@@ -1,0 +1,55 @@
+import exec { FakeChildren, FakeExec, FakeStreams, Orphan, Script, Scripts }
+import system { Disks, FakeDisk, FakeLog }
+import unix { Children, FakeMachine, FakeProcess }
+
+with Fs, Disk, Disks, FileInfo, FileControl = FakeDisk.new(), Log = FakeLog.new()
+with Exec, Scripts = FakeExec.new(), Children = FakeChildren.new(), Net = FakeStreams.new()
+with Process = FakeProcess.new(), Machine = FakeMachine.new()
+
+// The ways in which a tree can end while one of its processes lives on.
+type Loss =
+  | supervisor_killed
+  | supervisor_killed_while_stopping
+  | given_up_on  // The supervisor couldn't kill it, as under sudo.
+
+fn adopt_after(delay: Duration, pid: Int) {
+  _ = tasks.sleep(delay)
+  Exec.orphans.push(Orphan { pid, is_running: true, ignores_signals: true })
+}
+
+const leftover = 9001
+
+// Runs a command whose tree ends after 10 seconds, and passes `leftover` to this process.
+fn run_and_lose_a_process(loss: Loss) {
+  code = if loss is :supervisor_killed { 137 } else { 0 }
+  Exec.register("sample", Script { code, steps: [:sleep(10s)], ignores_signals: true })
+  if loss is :given_up_on { Exec.killed_leftovers.answer_next(true) }
+
+  launch = Launch {
+    program: "sample",
+    arguments: [],
+    folder: ".",
+    variables: [],
+    input: :discard,
+    linger: 0s,
+  }
+
+  _ = tasks.all(() => follow(launch, loss), () => adopt_after(10s - 1ms, leftover))
+}
+
+fn follow(launch: Launch, loss: Loss) {
+  if loss is :supervisor_killed_while_stopping {
+    expect tasks.limit_waits(9s, () => run(launch, "lock")) fails Interrupted {}
+  } else {
+    _ = run(launch, "lock")
+  }
+}
+
+fn still_running() -> List<Int> {
+  Exec.orphans.filter(orphan => orphan.is_running).map(orphan => orphan.pid)
+}
+
+test "however a tree loses a process, that's gone when the run ends" {
+  run_and_lose_a_process(each(Loss.all))
+  expect still_running().is_empty()
+}
