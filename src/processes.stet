@@ -69,10 +69,17 @@ pub fn run(launch: Launch, lock_path: Path) -> Ending {
 
   // A shell may have given this process children of its own, as with `> >(tee log)`.
   bystanders = adopted()
-  ending = watch(start(launch, lock_path), launch.program)
+  ending = watch(start(launch, lock_path), launch.program) catch Interrupted(e) {
+    as_cleanup(() => kill_adopted(bystanders))
+    fail e
+  }
 
-  // A supervisor that's killed looks like a command that was, and its tree passes to this process.
-  if ending.exit_code == unix.SignalKind.kill.exit_code() { kill_adopted(bystanders) }
+  // A tree passes to this process if its supervisor is killed, which looks like a command that was.
+  // So does a leftover that the supervisor gives up on.
+  if ending.exit_code == unix.SignalKind.kill.exit_code() or ending.left_processes {
+    kill_adopted(bystanders)
+  }
+
   _all_gone = io.lock(lock_path)
   ending
 }
