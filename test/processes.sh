@@ -110,3 +110,12 @@ for sample in 'true:0' 'kill -s KILL $$:137'; do
   grep -q '^State:.S' "/proc/$(cat bystander.pid)/status" || fail "the bystander was killed"
   kill "$(cat bystander.pid)"
 done
+
+echo "nor is a server that such a child leaves behind during the run"
+rm bystander.pid
+expect_exit 137 sh -c '
+  (for _ in $(seq 300); do [ -e started ] && break; sleep 0.1; done
+   sleep 60 & echo $! > bystander.pid) > /dev/null 2>&1 &
+  exec "$PROGRAM" run sh -c "touch \"$HERE/started\"; sleep 3; exit 137"'
+grep -q '^State:.S' "/proc/$(cat bystander.pid)/status" || fail "the server was killed"
+kill "$(cat bystander.pid)"
