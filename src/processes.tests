@@ -53,3 +53,10 @@ test "however a tree loses a process, that's gone when the run ends" {
   run_and_lose_a_process(each(Loss.all))
   expect still_running().is_empty()
 }
+
+test "a process that's adopted while the tree is whole is someone else's, and is spared" {
+  loss = each(Loss.all)
+  delay = each(1ms, 1s, 8s)
+  _ = tasks.all(() => run_and_lose_a_process(loss), () => adopt_after(delay, 9002))
+  expect still_running() == [9002]
+}
