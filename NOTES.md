@@ -30,6 +30,8 @@ The spec is a short brief. These are the readings that the program follows.
 - After any loading, the whole sandbox is verified. Strays are removed with a warning. If another region is found damaged, it's dropped, and the load counts as failed.
 - A loader prints to standard error. Its leftover processes are waited for, whatever `--linger` says.
 - SIGINT, SIGTERM, SIGHUP or SIGQUIT sends the sample SIGTERM, and SIGKILL 3 seconds later. Killing sandpool kills the sample's processes. Either way the sandbox is abandoned, and the run is in the report once it has been verified.
+- A process that `--linger` can't kill, as under sudo, is waited for.
+- sandpool adopts the orphans of a job that it inherited from its shell, and spares them. But if a run is stopped or killed, or leaves processes, one that was orphaned in its last moments is taken for the sample's.
 - A sample gets sandpool's standard input, unless that's a terminal. One that reads from the terminal itself is killed.
 - A run counts as leaving processes if `--linger` stopped them, or if they outlived the sample by more than about half a second.
 - The history is history.jsonl in the pool, and removing it starts the report afresh. Its damaged lines are left out with a warning.

@@ -68,8 +68,8 @@ pub fn run(launch: Launch, lock_path: Path) -> Ending {
   if Exec.adopt_orphans() is :failed(reason) { fail reason }
 
   // A shell may have given this process children of its own, as with `> >(tee log)`.
-  bystanders = adopted()
-  ending = watch(start(launch, lock_path), launch.program) catch Interrupted(e) {
+  var bystanders = adopted()
+  ending = watch(start(launch, lock_path), launch.program, edit bystanders) catch Interrupted(e) {
     as_cleanup(() => kill_adopted(bystanders))
     fail e
   }
@@ -106,11 +106,14 @@ fn kill_adopted(spared: [Int]) {
   while Exec.reap() is :exited(_, _) | :killed(_, _) {}
 }
 
-fn watch(take child: exec.Child, program: Str) -> Ending {
+// A tree's own orphans go to its supervisor, so any that this process adopts while that's alive are
+// added to `bystanders`.
+fn watch(take child: exec.Child, program: Str, edit bystanders: List<Int>) -> Ending {
   Exec.defer_reaping(child, true)
   pid = Exec.pid(child)
   var had_exited = false, is_outlived = false
   loop {
+    before_waiting = Exec.adopted()
     code = match tasks.limit_waits(watch_interval, () => Exec.wait(child)) {
       :exited(status) => status
       :killed(signal) => 128 + signal
@@ -124,6 +127,8 @@ fn watch(take child: exec.Child, program: Str) -> Ending {
         fail Interrupted {}
       }
       :timed_out | :canceled => {
+        if before_waiting is :ok(pids) and not Exec.has_ended(child) { bystanders = pids }
+
         // A tree ends just after its command does, so a single look could mislead.
         if had_exited and not is_outlived {
           Log.line("sandpool: {program} has exited, so waiting for the processes that it left")
