@@ -281,6 +281,15 @@ test "a sandbox that can't be repaired is passed over" with scenarios {
   })
 }
 
+test "so is one whose empty folder has become a mount" with scenarios {
+  with_pool(() => {
+    expect sandbox_for("") == "1"
+    main_host().edit_disk(disk => disk.mount("pool/sandboxes/1"))
+    expect sandbox_for("") == "2"
+    expect run_command("verify").exit_code == 125
+  })
+}
+
 test "a signal stops the sample, and leaves its sandbox to be verified" with scenarios {
   with_pool(() => {
     borrower = start_command("run -r alps sample write=out sleep=3600")
