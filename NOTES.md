@@ -25,7 +25,7 @@ The spec is a short brief. These are the readings that the program follows.
 - Verifying reads every file. It compares names, kinds, modes, contents and link targets, but not times, owners or extended attributes.
 - Strays are just removed. If anything that was loaded is changed or missing, its whole region is reloaded on return. In an abandoned sandbox it's dropped until a run needs it.
 - A sandbox that was left clean is trusted if it still has its regions' folders and nothing else. Deeper changes that were made by hand are found by `verify` or after the next load, or else blamed on the next sample.
-- A sandbox that can't be repaired, as when something is mounted in it, is passed over with a warning. The run fails only if they all are.
+- A sandbox that can't be repaired, as when something is mounted in it, is passed over with a warning. The run fails if they all are. Trouble that first shows while a sandbox is being prepared, such as a mount deep in an idle one, fails that run. So does a lock or a record that can't be opened.
 - If a load fails, the sample doesn't run, and the attempt isn't in the report. If a repair fails, there's a warning, and the sample's exit code stands.
 - After any loading, the whole sandbox is verified. Strays are removed with a warning. If another region is found damaged, it's dropped, and the load counts as failed.
 - A loader prints to standard error. Its leftover processes are waited for, whatever `--linger` says.

@@ -120,9 +120,14 @@ pub fn unlisted(sandbox: io.Folder, regions: [Loaded]) -> List<Text> {
   sandbox.list_names().filter(name => not regions.any(loaded => loaded.name == name))
 }
 
-// A quick look at an idle sandbox, which notices that someone has cleared it out by hand.
+// A quick look at an idle sandbox, which notices that someone has cleared it out by hand, or has
+// mounted something in its place.
 pub fn has_just_these(layout: Layout, number: Int, regions: [Loaded]) -> Bool {
-  names = io.Folder.open_to_read(layout.sandboxes()).list_names("{number}") catch e {
+  names = {
+    parent = io.Folder.open_to_read(layout.sandboxes())
+    erasing.fail_if_mounted(parent, "{number}")
+    parent.list_names("{number}")
+  } catch e {
     return e.reason is :missing and regions.is_empty()
   }
 
