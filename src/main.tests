@@ -51,6 +51,17 @@ test "simultaneous runs get different sandboxes, or wait for one" with scenarios
   })
 }
 
+test "--wait holds even if a suspended run is in the middle of its survey" with scenarios {
+  with_pool(() => {
+    expect run_command("status").exit_code == 0
+    _ = start_command("where hold=pool/state/survey.lock", program: "sample")
+    wait(1s)
+    waiter = start_command("run --wait {each("0s", "9s")} sample")
+    expect waiter.wait_for_exit(10s) == 124
+    expect waiter.stderr() == "sandpool: another sandpool is holding up the pool\n"
+  })
+}
+
 fn sandbox_for(regions: Str) -> Text {
   run_command("run {regions} sample where").stdout.trim().trim_prefix("/here/pool/sandboxes/")
 }
