@@ -48,6 +48,9 @@ pub fn Pool.look(self) -> List<Sighting> {
 // The system can't wait for whichever of several locks comes first, so a run has to poll.
 const poll_interval = 100ms
 
+// Even a run that won't wait for a sandbox has to let other runs finish their surveys.
+const survey_patience = 5s
+
 pub type NoSandbox = all_busy | all_unusable
 
 NoSandbox is Shown {
@@ -75,6 +78,9 @@ pub fn Pool.borrow(self, wanted: [Region], wait: Duration) -> Sandbox {
       any recover(idle) failed _ { idle.number == number }
     }
   }
+
+  // Whoever holds a lock may have been suspended.
+  claim before io.lock(_, limit, _) { limit <= max(wait, survey_patience) }
 
   started = Clock.monotonic()
   var unusable = Set<Int>()
