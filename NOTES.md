@@ -20,6 +20,7 @@ The spec is a short brief. These are the readings that the program follows.
 ## Other rules that a user would notice
 - Of equally cheap sandboxes, the one that loses the fewest regions wins, then one that needs no verifying, and then the lowest number.
 - A run takes a dearer free sandbox and doesn't wait for a cheaper busy one. Runs that are waiting aren't served in order.
+- Only one sandpool looks over the pool at a time, so one that's suspended just then holds up the others. A run gives up on it when `--wait` runs out, but allows it at least 5 seconds.
 - A region whose `load` command has changed is removed and loaded again. One that's no longer declared costs nothing to remove.
 - If `sandboxes` is lowered, the higher-numbered ones are left on the disk and ignored.
 - Verifying reads every file. It compares names, kinds, modes, contents and link targets, but not times, owners or extended attributes.

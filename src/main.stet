@@ -117,7 +117,7 @@ pub fn main() -> u8 {
   (exit_code, received) = sockets.until_signal([:int, :term, :hup, :quit], time_to_stop, () => {
     perform(top, options.command) catch e {
       if not tasks.is_canceled() { Log.line("sandpool: {e}") }
-      if e is pool.NoSandbox(:all_busy) { none_free } else { own_failure }
+      if e is pool.NoSandbox(:all_busy | :held_up) { none_free } else { own_failure }
     }
   })
 

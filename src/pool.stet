@@ -51,12 +51,13 @@ const poll_interval = 100ms
 // Even a run that won't wait for a sandbox has to let other runs finish their surveys.
 const survey_patience = 5s
 
-pub type NoSandbox = all_busy | all_unusable
+pub type NoSandbox = all_busy | held_up | all_unusable
 
 NoSandbox is Shown {
   fn text(self) -> LogLine {
     match self {
       :all_busy => "no sandbox is free"
+      :held_up => "another sandpool is holding up the pool"
       :all_unusable => "no sandbox could be repaired"
     }
   }
@@ -68,12 +69,12 @@ pub fn Pool.borrow(self, wanted: [Region], wait: Duration) -> Sandbox {
 
   // It's the winner of a survey of the whole pool, apart from those that couldn't be repaired.
   claim if succeeds {
-    any Pool.lock_cheapest(surveyed, regions, _) returned some(chosen) {
+    any Pool.lock_cheapest(surveyed, regions, _, _) returned some(chosen) {
       identical(surveyed, self) and regions == wanted and identical(chosen, result)
     }
   }
 
-  claim before Pool.lock_cheapest(_, _, skipped) {
+  claim before Pool.lock_cheapest(_, _, skipped, _) {
     every number in skipped {
       any recover(idle) failed _ { idle.number == number }
     }
@@ -85,8 +86,9 @@ pub fn Pool.borrow(self, wanted: [Region], wait: Duration) -> Sandbox {
   started = Clock.monotonic()
   var unusable = Set<Int>()
   while unusable.size < @config.sandboxes {
-    var chosen = @lock_cheapest(wanted, unusable) else {
-      time_left = wait - (Clock.monotonic() - started)
+    patience = max(what_is_left(wait, started), survey_patience)
+    var chosen = @lock_cheapest(wanted, unusable, patience) else {
+      time_left = what_is_left(wait, started)
       if time_left <= 0s { fail NoSandbox.all_busy }
       if tasks.sleep(min(poll_interval, time_left)) is not :woke { fail Interrupted {} }
       continue
@@ -105,6 +107,10 @@ pub fn Pool.borrow(self, wanted: [Region], wait: Duration) -> Sandbox {
   }
 
   fail NoSandbox.all_unusable
+}
+
+fn what_is_left(wait: Duration, started: MonotonicTime) -> Duration {
+  min(wait, wait - (Clock.monotonic() - started))
 }
 
 // Its damaged regions aren't reloaded, since the next borrower may not want them.
@@ -132,7 +138,7 @@ spec fn Pool.cost(self, free: Sandbox, wanted: [Region]) -> Int {
 
 type Candidate { sandbox: Sandbox, offer: Offer }
 
-fn Pool.lock_cheapest(self, wanted: [Region], skipped: Set<Int>) -> Sandbox? {
+fn Pool.lock_cheapest(self, wanted: [Region], skipped: Set<Int>, patience: Duration) -> Sandbox? {
   claim before Sandbox.try_lock(_, _) { io.lock(@layout.survey_lock()) returned _ }
 
   // Every sandbox is tried, and the result is one that was found free.
@@ -157,7 +163,10 @@ fn Pool.lock_cheapest(self, wanted: [Region], skipped: Set<Int>) -> Sandbox? {
   }
 
   // Nobody tries a sandbox without the survey's lock, so nobody sees the best so far as busy.
-  _survey = io.lock(@layout.survey_lock())
+  _survey = io.lock(@layout.survey_lock(), patience) catch io.Error { reason: :busy, .. } {
+    fail NoSandbox.held_up
+  }
+
   var best: Candidate? = none
   for number in 1..=@config.sandboxes {
     invariant if best is some(leader) { leader.offer.seconds == @cost(leader.sandbox, wanted) }
