@@ -20,6 +20,10 @@ expect_exit 2 sandpool run
 sandpool status > out
 ! grep abandoned out || fail "a sample that failed counts as abandoned"
 
+echo "output that's lost is a failure like any other"
+to_full_disk() { sandpool "$1" > /dev/full; }
+for command in status report verify; do expect_exit 125 to_full_disk "$command"; done
+
 echo "awkward messes are repaired"
 mkdir precious
 echo thesis > precious/file
