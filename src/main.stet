@@ -84,13 +84,13 @@ fn verify_all(opened: Pool) -> u8 {
       continue
     }
 
-    Console.line("sandbox {number}: {describe(found)}")
+    io.write_stdout("sandbox {number}: {describe(found)}\n")
   }
 
   exit_code
 }
 
-fn describe(verified: Damage?) -> LogLine {
+fn describe(verified: Damage?) -> Text {
   found = verified else return "busy"
   if found.differences.is_empty() and found.spoiled.is_empty() { return "intact" }
   "{found.differences}; {found.spoiled.size} of its regions dropped"
