@@ -140,6 +140,8 @@ pub fn Sandbox.prepare(edit self, changes: Plan) {
 }
 
 fn Sandbox.load(edit self, region: Region) {
+  claim not @is_trusted
+
   // A region is only recorded once its command has succeeded, and its manifest has been saved.
   claim before Record.save(_, _) {
     last processes.run returned ending
