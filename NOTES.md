@@ -1,12 +1,15 @@
 # Notes
 
 ## Open questions about the spec
-The spec is a short brief. These are the readings that the program follows.
+The spec is a short brief. These are the readings that the program follows. The first three need the owner's decision.
 
+- **How far must a sample's processes be followed?** If sandpool and its supervisor are both killed, as by `kill -9 $(pidof sandpool)`, only the inherited lock is left. Python's subprocess closes that by default, so such a child runs on in a sandbox that's lent again, against rule 1. README.md has the other cases. A control group for each run would close most of this, but would have to be set up on each machine.
+- **Is a hard link damage, or a new owner?** Neither is noticed. If a sample keeps a region by `cp -al`, a later edit to that copy reaches the next sample, which is blamed, against rules 4 and 7. If it links an original into the region, the next sample can damage the original. Comparing link counts would catch both, but would keep reloading a region whose loader makes links, as a local `git clone` does.
+- **Is a pool shared between Unix accounts?** It belongs to one: its locks are private, and only their owner can write its sandboxes. Sharing would need a group, and a way to clean up another account's files.
 - **Who declares a preparation cost, and how is a region loaded?** The pool's owner gives each region a shell command and two costs, for loading it and for removing it. A sandbox's cost for a run is the sum over what differs.
 - **Should a run end while children of its sample live on?** It waits for them, since the sandbox can't be checked before they're gone. It kills them only if asked to, or if the run itself is stopped or killed.
 - **Is an abandoned sandbox free?** Yes, once its borrower's processes are gone. It competes by what it's recorded to hold. If it wins, it's verified, and the choice is made again with what it really holds.
-- **Is the time saved declared or measured?** Declared, because the loading that was avoided can't be measured. Reloading after damage counts against it. The report gives the measured time beside it.
+- **Is the time saved declared or measured?** Declared, because the loading that was avoided can't be measured. Reloading after damage counts against it. That's the cost of loading the region again, without removing it, and counts even if the reload fails. The report gives the measured time beside it, for preparing and inspecting but not for repairs.
 
 ## Rules that must always hold
 1. Nobody else uses my sandbox while my sample, or any process that it started, is alive.
@@ -23,7 +26,8 @@ The spec is a short brief. These are the readings that the program follows.
 - Only one sandpool looks over the pool at a time, so one that's suspended just then holds up the others. A run gives up on it when `--wait` runs out, but allows it at least 5 seconds.
 - A region whose `load` command has changed is removed and loaded again. One that's no longer declared costs nothing to remove.
 - If `sandboxes` is lowered, the higher-numbered ones are left on the disk and ignored.
-- Verifying reads every file. It compares names, kinds, modes, contents and link targets, but not times, owners or extended attributes.
+- Verifying reads every file. It compares names, kinds, modes, contents and link targets, but not times, owners or extended attributes. Of a named pipe, a socket or a device, it only checks that one of those is still there.
+- What a sample writes outside its sandbox, even in `..`, is neither removed nor reported.
 - Strays are just removed. If anything that was loaded is changed or missing, its whole region is reloaded on return. In an abandoned sandbox it's dropped until a run needs it.
 - A sandbox that was left clean is trusted if it still has its regions' folders and nothing else. Deeper changes that were made by hand are found by `verify` or after the next load, or else blamed on the next sample.
 - A sandbox that can't be repaired, as when something is mounted in it, is passed over with a warning. The run fails if they all are. Trouble that first shows while a sandbox is being prepared, such as a mount deep in an idle one, fails that run. So does a lock or a record that can't be opened.
@@ -33,6 +37,8 @@ The spec is a short brief. These are the readings that the program follows.
 - SIGINT, SIGTERM, SIGHUP or SIGQUIT sends the sample SIGTERM, and SIGKILL 3 seconds later. Killing sandpool kills the sample's processes. Either way the sandbox is abandoned, and the run is in the report once it has been verified.
 - A process that `--linger` can't kill, as under sudo, is waited for.
 - sandpool adopts the orphans of a job that it inherited from its shell, and spares them. But if a run is stopped or killed, or leaves processes, one that was orphaned in its last moments is taken for the sample's.
+- A relative folder in PATH is searched from the sandbox.
 - A sample gets sandpool's standard input, unless that's a terminal. One that reads from the terminal itself is killed.
 - A run counts as leaving processes if `--linger` stopped them, or if they outlived the sample by more than about half a second.
+- If the disk refuses a run's entry, its mess is erased anyway and the entry is tried again. A run that's stopped between those tries is reported with what's left of its mess.
 - The history is history.jsonl in the pool, and removing it starts the report afresh. Its damaged lines are left out with a warning.
