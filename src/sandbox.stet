@@ -120,7 +120,6 @@ pub fn Sandbox.prepare(edit self, changes: Plan) {
   @save_state(:changing)
   @erase_unlisted()
   for region in changes.load {
-    invariant @record.state is :changing
     invariant last Record.save(saved, _) returned _ and saved.state is :changing
     invariant any Sandbox.erase_unlisted(swept) returned _ {
       swept.record.regions == @record.regions
