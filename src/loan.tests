@@ -109,6 +109,20 @@ test "simultaneous samples never see each other's files" with scenarios {
   })
 }
 
+// This one is short, so that it's tried in many more orders.
+test "two runs take turns in one sandbox" with scenarios {
+  set_time_limit(300s)
+  with_one_sandbox(() => {
+    results = simulate(only: [], () => tasks.map_index(2, at => {
+      run_command("run sample write=z{at} sleep=1 show")
+    }))
+
+    for at, result in results {
+      expect result.exit_code == 0 and result.stdout == "z{at} junk\n"
+    }
+  })
+}
+
 test "simultaneous runs don't hide a cheap sandbox from each other" with scenarios {
   set_time_limit(300s)
   world.with_pool(main.main, () => {
