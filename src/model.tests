@@ -23,13 +23,15 @@ table Harm | verb: Str | path: Str {
   deletes  | "remove"  | "tiles/1"
 }
 
-type Fate = returns | stays | is_killed
+type Fate = returns | stays | is_killed | leaves_a_child
 type Name = route | search | tiles
 data Visit { name: Name, needs: [Bool; 3], harms: [Harm?; 3], litters: Bool, fate: Fate }
 
 type Event =
   | finish(Slot)
   | kill(Slot)
+  | end_child(Slot)
+  | move_shell(Slot?)  // The owner's shell goes into a sandbox, or to the pool's own folder.
   | verify
   | resize(Slot)  // Makes it the last sandbox.
   | reprice(Place, Prices)
@@ -53,12 +55,22 @@ data Guest {
 data Past { guest: Guest, is_abandoned: Bool }
 
 // A room that has a guest and isn't busy has been abandoned.
-data Room { held: List<Held> = [], guest: Guest? = none, is_busy: Bool = false }
+data Room {
+  held: List<Held> = [],
+  guest: Guest? = none,
+  is_busy: Bool = false,
+  has_child: Bool = false,  // whether its dead guest's child is still working there
+}
+
+const shell_pid = 9000
+
+fn child_pid(at: Int) -> Int { 9001 + at }
 
 data Model {
   declared: List<Declared>,
   size: Int = 3,
   rooms: List<Room> = List.filled(3, Room {}),
+  shell_at: Int? = none,
   started: Int = 0,
   loads: List<Text> = [],
   past: List<Past> = [],
@@ -110,6 +122,31 @@ fn Model.cost(self, room: Room, wanted: [Declared]) -> Int {
   seconds
 }
 
+// The processes that keep a room from being abandoned.
+fn Model.holders(self, at: Int) -> List<Int> {
+  var pids = List<Int>()
+  if @rooms[at].guest is none or @rooms[at].is_busy { return pids }
+  if @shell_at == at { pids.push(shell_pid) }
+  if @rooms[at].has_child { pids.push(child_pid(at)) }
+  pids
+}
+
+fn Model.is_free(self, at: Int) -> Bool { not @rooms[at].is_busy and @holders(at).is_empty() }
+
+// What a run says if it finds nothing free.
+fn Model.refusal(self) -> Text {
+  var lines = ""
+  for at in 0..@size {
+    match @holders(at) {
+      [] => {}
+      [pid] => lines.add("sandpool: sandbox {at + 1} is held by process {pid}\n")
+      [a, b, ..] => lines.add("sandpool: sandbox {at + 1} is held by processes {a}, {b}\n")
+    }
+  }
+
+  "{lines}sandpool: no sandbox is free\n"
+}
+
 // Drops what the room's guest spoiled, and reports its run.
 fn Model.verify(edit self, at: Int) {
   guest = @rooms[at].guest.take() else return
@@ -121,7 +158,7 @@ fn Model.choose(edit self, wanted: [Declared]) -> Int? {
   loop {
     var ranks = List<(Int, Int, Bool, Int)>()
     for at, room in @rooms[..@size] {
-      if room.is_busy { continue }
+      if not @is_free(at) { continue }
       ranks.push((@cost(room, wanted), room.surplus(wanted).size, room.guest is not none, at))
     }
 
@@ -146,7 +183,7 @@ fn Model.start(edit self, visit: Visit) {
   wait(10s)
 
   at = @choose(wanted) else {
-    expect process.exit_code() == 124 and process.stdout() == ""
+    expect process.exit_code() == 124 and process.stdout() == "" and process.stderr() == @refusal()
     return
   }
 
@@ -160,6 +197,12 @@ fn Model.start(edit self, visit: Visit) {
     :returns => @finish(at)
     :stays => {}
     :is_killed => @kill(at)
+    :leaves_a_child => {
+      below = if wanted.first() is some(region) { "/{region.place.name}/tiles" } else { "" }
+      world.enter(child_pid(at), "pool/sandboxes/{at + 1}{below}")
+      @rooms[at].has_child = true
+      @kill(at)
+    }
   }
 }
 
@@ -188,10 +231,20 @@ fn Model.apply(edit self, event: Event) {
   match event {
     :finish(slot) => @finish(Int(slot))
     :kill(slot) => @kill(Int(slot))
+    :end_child(slot) => {
+      world.end_process(child_pid(Int(slot)))
+      @rooms[Int(slot)].has_child = false
+    }
+    :move_shell(slot) => {
+      @shell_at = slot.map(room => Int(room))
+      world.enter(shell_pid, if @shell_at is some(at) { "pool/sandboxes/{at + 1}" } else { "pool" })
+    }
     :verify => {
-      expect run_command("verify").exit_code == 0
+      result = run_command("verify")
+      expect result.exit_code == 0
       for at in 0..@size {
-        if not @rooms[at].is_busy { @verify(at) }
+        expect result.stdout.lines()[at].ends_with(": busy") == not @is_free(at)
+        if @is_free(at) { @verify(at) }
       }
     }
     :resize(last) => @size = Int(last) + 1
@@ -264,6 +317,8 @@ test "the pool does as a plain model does" (prices: [Prices; 3], turns: [Turn; 1
 
     model.check_report()
     for at in 0..3 { model.finish(at) }
+    for slot in Slot.all { model.apply(:end_child(slot)) }
+    model.apply(:move_shell(none))
     model.apply(:resize(:third))
     model.apply(:verify)
     model.check_report()

@@ -3,7 +3,7 @@ import file_details
 import io
 import system
 import tasks
-import server/scenarios { read_file }
+import server/scenarios { read_file, run_command }
 
 pub const pool_json = """
   \{"sandboxes": 2, "regions": [
@@ -26,6 +26,15 @@ pub fn with_pool(main: concurrent fn() -> u8, scene: fn()) {
 // The regions that have been loaded so far, in order.
 pub fn loads() -> Text {
   (read_file("loads") else panic("it's made at the start")).trim()
+}
+
+// The simulated machine has no /proc, so this shows a process there that's working in `folder`.
+pub fn enter(pid: Int, folder: Str) {
+  expect run_command("where enter={pid}:/here/{folder}", program: "sample").exit_code == 0
+}
+
+pub fn end_process(pid: Int) {
+  expect run_command("where remove=/proc/{pid}", program: "sample").exit_code == 0
 }
 
 fn play(program: Str) -> u8 {
@@ -67,6 +76,14 @@ fn hold_for_a_minute(path: Path) {
   _ = tasks.sleep(1m)
 }
 
+fn set_working_folder(operand: Str) {
+  (pid, some(folder)) = operand.cut(':') else panic("no folder")
+  process = system.any_path("/proc/{pid}")
+  io.remove_tree(process)
+  io.make_folders(process)
+  file_details.make_symlink(system.any_path(folder), "{process}/cwd")
+}
+
 fn sample() -> u8 { perform(Env.args().map(step => "{step}")) }
 
 // Follows steps such as sleep=5 or exit=3, and returns the exit code.
@@ -84,6 +101,7 @@ fn perform(steps: [Text]) -> u8 {
       ("sleep", some(seconds)) => _ = tasks.sleep(1s * (seconds.to_int() else panic("no number")))
       ("await", some(path)) => await_file(system.any_path(path))
       ("hold", some(path)) => hold_for_a_minute(system.any_path(path))
+      ("enter", some(place)) => set_working_folder(place)
       ("exit", some(code)) => return u8(code.to_int() else panic("no number"))
       else => panic("unknown step {step}")
     }
