@@ -1,11 +1,9 @@
 # Notes
 
 ## Open questions about the spec
-The spec is a short brief. These are the readings that the program follows. The first three need the owner's decision.
+The spec is a short brief. These are the readings that the program follows. The first needs the owner's decision.
 
-- **How far must a sample's processes be followed?** If sandpool and its supervisor are both killed, as by `kill -9 $(pidof sandpool)`, only the inherited lock is left. Python's subprocess closes that by default, so such a child runs on in a sandbox that's lent again, against rule 1. README.md has the other cases. A control group for each run would close most of this, but would have to be set up on each machine.
 - **Is a hard link damage, or a new owner?** Neither is noticed. If a sample keeps a region by `cp -al`, a later edit to that copy reaches the next sample, which is blamed, against rules 4 and 7. If it links an original into the region, the next sample can damage the original. Comparing link counts would catch both, but would keep reloading a region whose loader makes links, as a local `git clone` does.
-- **Is a pool shared between Unix accounts?** It belongs to one: its locks are private, and only their owner can write its sandboxes. Sharing would need a group, and a way to clean up another account's files.
 - **Who declares a preparation cost, and how is a region loaded?** The pool's owner gives each region a shell command and two costs, for loading it and for removing it. A sandbox's cost for a run is the sum over what differs.
 - **Should a run end while children of its sample live on?** It waits for them, since the sandbox can't be checked before they're gone. It kills them only if asked to, or if the run itself is stopped or killed.
 - **Is an abandoned sandbox free?** Yes, once its borrower's processes are gone. It competes by what it's recorded to hold. If it wins, it's verified, and the choice is made again with what it really holds.
@@ -19,8 +17,10 @@ The spec is a short brief. These are the readings that the program follows. The 
 5. A region that's already there and undamaged isn't loaded again.
 6. Cleaning a sandbox never changes anything outside it.
 7. The report blames a mess on the sample that made it, and counts each run once.
+8. A dead borrower's sandbox is neither cleaned nor lent while a process is still working in it.
 
 ## Other rules that a user would notice
+- A pool belongs to one Unix account.
 - Of equally cheap sandboxes, the one that loses the fewest regions wins, then one that needs no verifying, and then the lowest number.
 - A run takes a dearer free sandbox and doesn't wait for a cheaper busy one. Runs that are waiting aren't served in order.
 - Only one sandpool looks over the pool at a time, so one that's suspended just then holds up the others. A run gives up on it when `--wait` runs out, but allows it at least 5 seconds.
@@ -35,6 +35,9 @@ The spec is a short brief. These are the readings that the program follows. The 
 - After any loading, the whole sandbox is verified. Strays are removed with a warning. If another region is found damaged, it's dropped, and the load counts as failed.
 - A loader prints to standard error. Its leftover processes are waited for, whatever `--linger` says.
 - SIGINT, SIGTERM, SIGHUP or SIGQUIT sends the sample SIGTERM, and SIGKILL 3 seconds later. Killing sandpool kills the sample's processes. Either way the sandbox is abandoned, and the run is in the report once it has been verified.
+- Any sandbox that wasn't left clean can be held by a process that's working in it, even if it was a repair or `verify` that didn't finish. A sandpool leaves only its own process out, so another sandpool counts.
+- A run that finds nothing free has one line for each held sandbox, with the processes that were working there when it first found any.
+- Linux can't name a working folder whose path is over 4,095 bytes. Such a process holds each dead borrower's sandbox that has a folder so deep, or one that can't be read.
 - A process that `--linger` can't kill, as under sudo, is waited for.
 - sandpool adopts the orphans of a job that it inherited from its shell, and spares them. But if a run is stopped or killed, or leaves processes, one that was orphaned in its last moments is taken for the sample's.
 - A relative folder in PATH is searched from the sandbox.

@@ -84,6 +84,25 @@ test "a kill or a power cut while it's verified doesn't change who is blamed" wi
   })
 }
 
+test "runs that wait together leave a held sandbox alone, and then take turns" with scenarios {
+  set_time_limit(300s)
+  with_one_sandbox(() => {
+    abandon_a_mess()
+    world.enter(9000, "pool/sandboxes/1")
+    waiters = List.filled_by(3, _ => start_command("run -r oslo sample show"))
+    wait(3s)
+    expect read_file("pool/sandboxes/1/out") == "junk"
+    expect waiters.all(waiter => waiter.stderr() == "sandpool: sandbox 1 is held by process 9000\n")
+
+    world.end_process(9000)
+    for waiter in waiters {
+      expect waiter.wait_for_exit(1m) == 0 and waiter.stdout() == pristine(["oslo"])
+    }
+
+    expect counts_for("vandal") == [1, 1, 1, 0, 1, 1, 0]
+  })
+}
+
 test "a power cut after a run loses nothing that's trusted" with scenarios {
   with_one_sandbox(() => {
     _ = run_command("run -r alps sample {each("", "write=out", "remove=alps/index")}")

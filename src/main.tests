@@ -266,6 +266,45 @@ test "a sandbox that was abandoned while loading loses the partial region" with 
   })
 }
 
+test "a process that's working in a dead borrower's sandbox holds it until it goes" with scenarios {
+  has_ended = each(false, true)
+  with_pool(() => {
+    write_file("pool/pool.json", pool_json.replace(`"sandboxes": 2`, `"sandboxes": 1`))
+    abandon("-r alps", "write=out")
+    world.enter(9000, "pool/sandboxes/1/alps/tiles")
+    waiter = start_command("run -r alps sample show")
+    wait(5s)
+    expect run_command("status").stdout.contains("lent to doomed")
+    expect run_command("verify").stdout == "sandbox 1: busy\n"
+    expect read_file("pool/sandboxes/1/out") == "junk"
+    write_file("pool/sandboxes/1/alps/index", "late")
+
+    if has_ended { world.end_process(9000) } else { world.enter(9000, "pool/sandboxes") }
+    expect waiter.wait_for_exit(1m) == 0 and waiter.stdout() == pristine(["alps"])
+    expect waiter.stderr() == "sandpool: sandbox 1 is held by process 9000\n{verifying_first}"
+    expect entries().map(entry => entry.mess)
+      == [Mess { added: 1, changed: 1, example: "alps/index" }, Mess {}]
+  })
+}
+
+test "a process in sandbox 10 doesn't hold sandbox 1" with scenarios {
+  with_pool(() => {
+    abandon("", "")
+    write_file("pool/sandboxes/10/out", "")
+    world.enter(9000, "pool/sandboxes/10")
+    expect run_command("status").stdout.contains("abandoned by doomed")
+  })
+}
+
+test "nor does one that's where a link in the sandbox's place leads" with scenarios {
+  with_pool(() => {
+    write_file("home/thesis", "years of work")
+    abandon("", "remove=/here/pool/sandboxes/1 link=/here/pool/sandboxes/1")
+    world.enter(9000, "home")
+    expect run_command("status").stdout.contains("abandoned by doomed")
+  })
+}
+
 test "a sandbox that was cleared out by hand is noticed" with scenarios {
   with_pool(() => {
     expect sandbox_for("-r alps") == "1"

@@ -1,14 +1,16 @@
 // A pool is a folder that holds pool.json, the sandboxes and what's known about them.
 import io
 import json
+import system
 import tasks
 import ./config { Config, Region }
 import ./damage { Damage }
 import ./layout { Layout }
+import ./occupants { Census }
 import ./plan { Offer, Plan }
 import ./processes { Interrupted }
 import ./record { Record }
-import ./sandbox { Sandbox }
+import ./sandbox { Attempt, Sandbox }
 
 pub type Pool { pub readonly layout: Layout, pub readonly config: Config }
 
@@ -34,11 +36,11 @@ pub data Sighting { number: Int, is_free: Bool, record: Record }
 // Says what each sandbox is doing right now.
 pub fn Pool.look(self) -> List<Sighting> {
   _survey = io.lock(@layout.survey_lock())
-  var seen = List<Sighting>()
+  var seen = List<Sighting>(), census = Census.new()
   for number in 1..=@config.sandboxes {
-    seen.push(match Sandbox.try_lock(@layout, number) {
-      some(free) => Sighting { number, is_free: true, record: free.record }
-      none => Sighting { number, is_free: false, record: record.read(@layout.record(number)) }
+    seen.push(match Sandbox.try_lock(@layout, number, edit census) {
+      :free(free) => Sighting { number, is_free: true, record: free.record }
+      :busy(_) => Sighting { number, is_free: false, record: record.read(@layout.record(number)) }
     })
   }
 
@@ -69,12 +71,12 @@ pub fn Pool.borrow(self, wanted: [Region], wait: Duration) -> Sandbox {
 
   // It's the winner of a survey of the whole pool, apart from those that couldn't be repaired.
   claim if succeeds {
-    any Pool.lock_cheapest(surveyed, regions, _, _) returned some(chosen) {
+    any Pool.lock_cheapest(surveyed, regions, _, _, _) returned some(chosen) {
       identical(surveyed, self) and regions == wanted and identical(chosen, result)
     }
   }
 
-  claim before Pool.lock_cheapest(_, _, skipped, _) {
+  claim before Pool.lock_cheapest(_, _, skipped, _, _) {
     every number in skipped {
       any recover(idle) failed _ { idle.number == number }
     }
@@ -84,10 +86,12 @@ pub fn Pool.borrow(self, wanted: [Region], wait: Duration) -> Sandbox {
   claim before io.lock(_, limit, _) { limit <= max(wait, survey_patience) }
 
   started = Clock.monotonic()
-  var unusable = Set<Int>()
+  var unusable = Set<Int>(), announced = Set<Int>()
   while unusable.size < @config.sandboxes {
     patience = max(what_is_left(wait, started), survey_patience)
-    var chosen = @lock_cheapest(wanted, unusable, patience) else {
+    var holders = Holders()
+    var chosen = @lock_cheapest(wanted, unusable, patience, edit holders) else {
+      announce(holders, edit announced)
       time_left = what_is_left(wait, started)
       if time_left <= 0s { fail NoSandbox.all_busy }
       if tasks.sleep(min(poll_interval, time_left)) is not :woke { fail Interrupted {} }
@@ -109,6 +113,20 @@ pub fn Pool.borrow(self, wanted: [Region], wait: Duration) -> Sandbox {
   fail NoSandbox.all_unusable
 }
 
+// The processes that are working in each sandbox whose borrower died, by the sandbox's number.
+type Holders = Map<Int, List<Int>>
+
+// A run speaks of each sandbox just once, however long it waits.
+fn announce(holders: Holders, edit announced: Set<Int>) {
+  for number, pids in holders {
+    if announced.has(number) { continue }
+    announced.add(number)
+    noun = if pids.size == 1 { "process" } else { "processes" }
+    ids = pids.map(pid => "{pid}").join(", ")
+    Log.line("sandpool: sandbox {number} is held by {noun} {system.unquoted_line(ids)}")
+  }
+}
+
 fn what_is_left(wait: Duration, started: MonotonicTime) -> Duration {
   min(wait, wait - (Clock.monotonic() - started))
 }
@@ -122,14 +140,16 @@ fn recover(edit idle: Sandbox) -> Damage {
 
 // Verifies a sandbox even if it was left clean. Returns none if it's busy.
 pub fn Pool.verify(self, number: Int) -> Damage? {
-  var idle = try @try_lock(number)
+  :free(locked) = @try_lock(number) else return none
+  var idle = locked
   is_known_empty = idle.is_trusted and idle.record.regions.is_empty()
   if is_known_empty { Damage {} } else { recover(edit idle) }
 }
 
-fn Pool.try_lock(self, number: Int) -> Sandbox? {
+fn Pool.try_lock(self, number: Int) -> Attempt {
   _survey = io.lock(@layout.survey_lock())
-  Sandbox.try_lock(@layout, number)
+  var census = Census.new()
+  Sandbox.try_lock(@layout, number, edit census)
 }
 
 spec fn Pool.cost(self, free: Sandbox, wanted: [Region]) -> Int {
@@ -138,25 +158,31 @@ spec fn Pool.cost(self, free: Sandbox, wanted: [Region]) -> Int {
 
 type Candidate { sandbox: Sandbox, offer: Offer }
 
-fn Pool.lock_cheapest(self, wanted: [Region], skipped: Set<Int>, patience: Duration) -> Sandbox? {
-  claim before Sandbox.try_lock(_, _) { io.lock(@layout.survey_lock()) returned _ }
+fn Pool.lock_cheapest(
+  self,
+  wanted: [Region],
+  skipped: Set<Int>,
+  patience: Duration,
+  edit holders: Holders,
+) -> Sandbox? {
+  claim before Sandbox.try_lock(_, _, _) { io.lock(@layout.survey_lock()) returned _ }
 
   // Every sandbox is tried, and the result is one that was found free.
   claim if succeeds {
     every number in 1..=@config.sandboxes {
-      skipped.has(number) or Sandbox.try_lock(@layout, number) returned _
+      skipped.has(number) or Sandbox.try_lock(@layout, number, _) returned _
     }
   }
 
   claim if succeeds and result is some(chosen) {
     1 <= chosen.number <= @config.sandboxes
-      and any Sandbox.try_lock(_, _) returned some(free) { identical(free, chosen) }
+      and any Sandbox.try_lock(_, _, _) returned :free(free) { identical(free, chosen) }
   }
 
   // None that was found free is cheaper.
   claim if succeeds {
-    every Sandbox.try_lock(_, _) returned tried {
-      if tried is some(free) {
+    every Sandbox.try_lock(_, _, _) returned tried {
+      if tried is :free(free) {
         result is some(chosen) and @cost(chosen, wanted) <= @cost(free, wanted)
       }
     }
@@ -167,17 +193,24 @@ fn Pool.lock_cheapest(self, wanted: [Region], skipped: Set<Int>, patience: Durat
     fail NoSandbox.held_up
   }
 
-  var best: Candidate? = none
+  var best: Candidate? = none, census = Census.new()
   for number in 1..=@config.sandboxes {
     invariant if best is some(leader) { leader.offer.seconds == @cost(leader.sandbox, wanted) }
-    invariant every Sandbox.try_lock(_, _) returned tried {
-      if tried is some(found) {
+    invariant every Sandbox.try_lock(_, _, _) returned tried {
+      if tried is :free(found) {
         best is some(leader) and leader.offer.seconds <= @cost(found, wanted)
       }
     }
 
     if skipped.has(number) { continue }
-    free = Sandbox.try_lock(@layout, number) else continue
+    free = match Sandbox.try_lock(@layout, number, edit census) {
+      :free(locked) => locked
+      :busy(pids) => {
+        if not pids.is_empty() { holders[number] = pids }
+        continue
+      }
+    }
+
     offer = @offer(free, wanted)
     if best is some(rival) and rival.offer.beats(offer) { continue }
     best = Candidate { sandbox: free, offer }

@@ -10,6 +10,7 @@ import ./damage { Damage }
 import ./erasing { erase }
 import ./history { Entry, Mess, Run }
 import ./layout { Layout }
+import ./occupants { Census }
 import ./plan { Loaded, Plan }
 import ./processes { Ending, Launch }
 import ./record { Record, State }
@@ -23,8 +24,12 @@ pub unique type Sandbox {
   pub readonly is_trusted: Bool,
 }
 
-// Returns none if the sandbox has a borrower, or any process of its last borrower's is still alive.
-pub fn Sandbox.try_lock(layout: Layout, number: Int) -> Sandbox? {
+// If a busy sandbox's borrower has died, `pids` has the processes that are still working in it.
+pub type Attempt = free(Sandbox) | busy(pids: List<Int>)
+
+// A sandbox is busy if it has a borrower, or if its last one died and a process still holds the
+// inherited lock or is working in it.
+pub fn Sandbox.try_lock(layout: Layout, number: Int, edit census: Census) -> Attempt {
   // The record is this sandbox's own, and is read only once both of its locks have been taken.
   claim before record.read(file) {
     file == layout.record(number)
@@ -32,35 +37,53 @@ pub fn Sandbox.try_lock(layout: Layout, number: Int) -> Sandbox? {
       and io.lock(layout.processes_lock(number)) returned _
   }
 
-  claim if succeeds and result is some(locked) {
+  claim if succeeds and result is :free(locked) {
     locked.layout == layout
       and locked.number == number
       and last record.read returned saved
       and saved == locked.record
   }
 
-  claim if succeeds and result is some(locked) {
+  claim if succeeds and result is :free(locked) {
     any io.lock(path, _, _) returned held {
       path == layout.borrower_lock(number) and identical(held, locked.lock)
     }
   }
 
   // One whose borrower died isn't trusted.
-  claim if succeeds and result is some(locked) and locked.is_trusted {
+  claim if succeeds and result is :free(locked) and locked.is_trusted {
     locked.record.state is :clean
       and damage.has_just_these(layout, number, locked.record.regions) returned true
   }
 
-  // A free one is never taken for busy.
-  claim if succeeds and result is none {
-    any io.lock(_, _, _) failed e { e.reason is :busy }
+  // Nor is it handed out at all, unless nobody was found working in it after it was locked.
+  claim if succeeds and result is :free(locked) and locked.record.state is not :clean {
+    last Census.working_in(_, layout, number) returned pids and pids.is_empty()
   }
 
-  lock = try lock_if_free(layout.borrower_lock(number))
-  _processes = try lock_if_free(layout.processes_lock(number))
+  claim before Census.working_in(_, _, _) { io.lock(layout.borrower_lock(number)) returned _ }
+
+  // A free one is never taken for busy, and one that was left clean is only held by a lock.
+  claim if succeeds and result is :busy(pids) {
+    (any io.lock(_, _, _) failed e { e.reason is :busy })
+      or (last record.read returned saved
+        and saved.state is not :clean
+        and Census.working_in(_, layout, number) returned pids
+        and not pids.is_empty())
+  }
+
+  lock = lock_if_free(layout.borrower_lock(number)) else return :busy([])
+  _processes =
+    lock_if_free(layout.processes_lock(number)) else return :busy(census.working_in(layout, number))
+
   saved = record.read(layout.record(number))
+  if saved.state is not :clean {
+    pids = census.working_in(layout, number)
+    if not pids.is_empty() { return :busy(pids) }
+  }
+
   is_trusted = saved.state is :clean and damage.has_just_these(layout, number, saved.regions)
-  Sandbox { layout, lock, number, record: saved, is_trusted }
+  :free(Sandbox { layout, lock, number, record: saved, is_trusted })
 }
 
 fn lock_if_free(path: Path) -> io.Lock? {

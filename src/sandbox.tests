@@ -8,25 +8,30 @@ fn new_layout() -> Layout {
   layout
 }
 
+fn attempt(layout: Layout, number: Int) -> Attempt {
+  var census = Census.new()
+  Sandbox.try_lock(layout, number, edit census)
+}
+
 test "a sandbox has one holder at a time" {
   layout = new_layout()
-  first = Sandbox.try_lock(layout, 1)
-  expect first is not none
-  expect Sandbox.try_lock(layout, 1) is none
-  expect Sandbox.try_lock(layout, 2) is not none
+  first = attempt(layout, 1)
+  expect first is :free(_)
+  expect attempt(layout, 1) is :busy([])
+  expect attempt(layout, 2) is :free(_)
   _ = take first
-  expect Sandbox.try_lock(layout, 1) is not none
+  expect attempt(layout, 1) is :free(_)
 }
 
 test "a process that outlives the borrower keeps the sandbox" {
   layout = new_layout()
   _leftover = io.lock(layout.processes_lock(1))
-  expect Sandbox.try_lock(layout, 1) is none
+  expect attempt(layout, 1) is :busy([])
 }
 
 test "a damaged record vouches for nothing" {
   layout = new_layout()
   io.save(layout.record(1), `{"state":"clean","regi`)
-  expect Sandbox.try_lock(layout, 1) is some(sandbox)
+  expect attempt(layout, 1) is :free(sandbox)
     and sandbox.record == Record { state: :changing, regions: [] }
 }
