@@ -76,3 +76,74 @@ test "a region that can't be read gets no manifest" {
 test "a region whose folder is gone gets no manifest" {
   expect describe(loaded_sandbox(), "oslo") fails io.Error { reason: :missing, .. }
 }
+
+table Loot | path: Str {
+  index    | "alps/index"
+  tile     | "alps/tiles/1"
+}
+
+// Where a file's other name goes.
+table Hideout       | folder: Str {
+  outside           | "home"
+  beside_the_region | "box"
+  in_the_region     | "box/alps"
+}
+
+type Trick =
+  | link(Loot, Hideout)
+  | swap_in(Loot)  // Puts a link to an outside copy in its place.
+  | rewrite(Loot)  // Puts a copy in its place.
+  | unlink_last
+
+// Plays tricks that leave every file's bytes and mode alone, and adds to `aliases` what they name.
+fn play(tricks: [Trick], edit aliases: List<Text>) {
+  here = io.Folder.open_or_create(".")
+  for trick in tricks {
+    match trick {
+      :link(loot, hideout) => {
+        alias = "{hideout.folder}/alias{aliases.size}"
+        file_details.make_hard_link_in(here, "box/{loot.path}", alias)
+        aliases.push(alias)
+      }
+      :swap_in(loot) => {
+        original = "home/alias{aliases.size}"
+        here.copy_file("box/{loot.path}", original)
+        here.remove("box/{loot.path}")
+        file_details.make_hard_link_in(here, original, "box/{loot.path}")
+        aliases.push(original)
+      }
+      :rewrite(loot) => here.save("box/{loot.path}", here.read("box/{loot.path}"))
+      :unlink_last => if aliases.pop() is some(alias) { here.remove(alias) }
+    }
+  }
+}
+
+// The files that change when these other names are written to. It puts their contents back.
+fn reached_through(aliases: [Text]) -> List<Loot> {
+  here = io.Folder.open_or_create(".")
+  contents = aliases.map(alias => here.read(alias))
+  for alias in aliases { here.open_to_write(alias).write_at(0, "!") }
+  reached = Loot.all.filter(loot => here.read("box/{loot.path}").starts_with("!"))
+  for at, alias in aliases { here.open_to_write(alias).write_at(0, contents[at]) }
+  reached
+}
+
+test "a file is changed exactly if another name reaches it, unless its loader left one" (
+  by_loader: List<Trick>,
+  by_sample: List<Trick>,
+) {
+  sandbox = loaded_sandbox()
+  io.make_folders("home")
+  var aliases = List<Text>()
+  play(by_loader, edit aliases)
+  expected = describe(sandbox, "alps")
+  excused = reached_through(aliases)
+  expect compare(expected, examine(sandbox, "alps", expected)) == Differences {}
+
+  play(by_sample, edit aliases)
+  changed = compare(expected, examine(sandbox, "alps", expected)).changed
+  reached = reached_through(aliases)
+  for loot in Loot.all {
+    expect changed.has(loot.path) == (reached.has(loot) and not excused.has(loot))
+  }
+}
