@@ -3,7 +3,7 @@
 ## Open questions about the spec
 The spec is a short brief. These are the readings that the program follows. The first needs the owner's decision.
 
-- **Is a hard link damage, or a new owner?** Neither is noticed. If a sample keeps a region by `cp -al`, a later edit to that copy reaches the next sample, which is blamed, against rules 4 and 7. If it links an original into the region, the next sample can damage the original. Comparing link counts would catch both, but would keep reloading a region whose loader makes links, as a local `git clone` does.
+- **Does rule 9 cover a link that a sample makes to a file in another sandbox?** Only a sample's own sandbox is checked when it ends. If it links an idle sandbox's file, as by `cp -al` of the whole pool, that's like writing there: the next borrower gets the link and is blamed, unless `verify` or a load finds it first. Closing this would mean checking a clean sandbox before each run.
 - **Who declares a preparation cost, and how is a region loaded?** The pool's owner gives each region a shell command and two costs, for loading it and for removing it. A sandbox's cost for a run is the sum over what differs.
 - **Should a run end while children of its sample live on?** It waits for them, since the sandbox can't be checked before they're gone. It kills them only if asked to, or if the run itself is stopped or killed.
 - **Is an abandoned sandbox free?** Yes, once its borrower's processes are gone. It competes by what it's recorded to hold. If it wins, it's verified, and the choice is made again with what it really holds.
@@ -14,10 +14,11 @@ The spec is a short brief. These are the readings that the program follows. The 
 2. I get the free sandbox that's cheapest to prepare, by the declared costs.
 3. A sandbox whose borrower died is verified before my sample runs in it.
 4. My sample finds exactly the regions that it asked for, as they were loaded, and nothing that an earlier sample left.
-5. A region that's already there and undamaged isn't loaded again.
+5. A region that's already there and undamaged isn't loaded again, even if its loader makes hard links.
 6. Cleaning a sandbox never changes anything outside it.
 7. The report blames a mess on the sample that made it, and counts each run once.
 8. A dead borrower's sandbox is neither cleaned nor lent while a process is still working in it.
+9. No link that an earlier sample made to a file that was loaded with one name lets an outside edit reach my sample, or my sample's write reach outside.
 
 ## Other rules that a user would notice
 - A pool belongs to one Unix account.
@@ -27,6 +28,8 @@ The spec is a short brief. These are the readings that the program follows. The 
 - A region whose `load` command has changed is removed and loaded again. One that's no longer declared costs nothing to remove.
 - If `sandboxes` is lowered, the higher-numbered ones are left on the disk and ignored.
 - Verifying reads every file. It compares names, kinds, modes, contents and link targets, but not times, owners or extended attributes. Of a named pipe, a socket or a device, it only checks that one of those is still there.
+- A region that an earlier sandpool loaded isn't checked for new hard links until it's next loaded.
+- A loader that makes a hard link to another region's file has damaged that region, if the file was loaded with one name.
 - What a sample writes outside its sandbox, even in `..`, is neither removed nor reported.
 - Strays are just removed. If anything that was loaded is changed or missing, its whole region is reloaded on return. In an abandoned sandbox it's dropped until a run needs it.
 - A sandbox that was left clean is trusted if it still has its regions' folders and nothing else. Deeper changes that were made by hand are found by `verify` or after the next load, or else blamed on the next sample.

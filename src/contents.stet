@@ -29,14 +29,14 @@ pub fn examine(sandbox: io.Folder, name: Str, expected: Manifest) -> Manifest {
 
 fn could_be(item: Item, metadata: unix.Metadata) -> Bool {
   match item {
-    :file(_, size, _) => metadata.kind is :file and metadata.size == size
+    :sole_file(_, size, _) | :file(_, size, _) => metadata.kind is :file and metadata.size == size
     :folder(_) => metadata.kind is :folder
     :link(_) | :special => metadata.kind is not :file | :folder
     :unread => false
   }
 }
 
-data UnhashedFile { path: Text, mode: Int, size: Int }
+data UnhashedFile { path: Text, mode: Int, size: Int, names: Int }
 
 fn scan(sandbox: io.Folder, name: Str, should_read: fn(Str, unix.Metadata) -> Bool) -> Manifest {
   var items = Map<Text, Item>(), files = List<UnhashedFile>()
@@ -64,7 +64,8 @@ fn scan(sandbox: io.Folder, name: Str, should_read: fn(Str, unix.Metadata) -> Bo
 
     match found.kind {
       :folder => items[path] = :folder(found.mode)
-      :file => files.push(UnhashedFile { path, mode: found.mode, size: found.size })
+      :file =>
+        files.push(UnhashedFile { path, mode: found.mode, size: found.size, names: found.links })
       :link => items[path] = :link(file_trees.link_target_of(entry))
       :pipe | :socket | :char_device | :block_device | :unknown => items[path] = :special
     }
@@ -82,5 +83,10 @@ fn hash(sandbox: io.Folder, file: UnhashedFile) -> Item {
   opened = sandbox.open(file.path) catch io.Error { reason: :denied, .. } { return :unread }
   var hasher = Sha256.new()
   opened.read_with(chunk => hasher.add(chunk))
-  :file(mode: file.mode, size: file.size, sha256: hasher.digest())
+  sha256 = hasher.digest()
+  if file.names > 1 {
+    :file(file.mode, file.size, sha256)
+  } else {
+    :sole_file(file.mode, file.size, sha256)
+  }
 }

@@ -1,3 +1,4 @@
+import codec
 import system { FakeDisk }
 import ./bind_mount { BindMount }
 
@@ -54,4 +55,35 @@ test "the quick look only passes a sandbox whose folder is still its own" {
     expect has_just_these(layout, 1, [Loaded { name: "alps", load: "fetch" }])
       == (replacement is :nothing)
   }
+}
+
+// What the last release saved for the region in the test below.
+const older_manifest = """
+  81f6096c44616c7073c1b36c19ed014a616c70732f696e646578c3a9fd19a4010258204355a46b19d348dc2f57c046f8
+  ef63d4538ebb936000f3c9ee954a27460dd8654b616c70732f6c6174657374c1b20b4574696c657346616c70732f70c0
+  700c4a616c70732f74696c6573c3a9fd19a401065820d1bbb6f92b846944a48e150378b4cdd8536f53b61d508dcb77e5
+  6ff247c12b5249616c70732f7477696ec3a9fd19a401065820d1bbb6f92b846944a48e150378b4cdd8536f53b61d508d
+  cb77e56ff247c12b52
+  """
+
+test "an older manifest still vouches for its region, and still shows damage" {
+  layout = Layout { top: "pool" }
+  sandbox = io.Folder.open_or_create(layout.sandbox(1))
+  sandbox.make_folders("alps")
+  sandbox.save("alps/tiles", "peaks\n")
+  sandbox.save("alps/index", "1\n")
+  file_details.make_hard_link_in(sandbox, "alps/tiles", "alps/twin")
+  file_details.make_symlink_below(sandbox, "alps/latest", "tiles")
+  file_details.make_pipe("pool/sandboxes/1/alps/p", 0o644)
+  saved = codec.from_hex(older_manifest.replace("\n", "")) else panic("it's hex")
+  Fs.files["pool/state/1.manifests/alps"] = saved
+
+  regions = [Loaded { name: "alps", load: "fetch" }]
+  expect inspect(layout, 1, regions) == Damage {}
+
+  sandbox.save("alps/index", "2\n")
+  sandbox.remove("alps/p")
+  sandbox.save("alps/p", "")
+  expect inspect(layout, 1, regions).differences
+    == Differences { changed: ["alps/index", "alps/p"] }
 }

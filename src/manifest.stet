@@ -4,10 +4,28 @@ import bytes { Bytes }
 // Times and owners are left out, since reading or restoring a file would change some of them.
 pub type Item =
   | folder(mode: Int)
-  | file(mode: Int, size: Int, sha256: [u8; 32])
+  | sole_file(mode: Int, size: Int, sha256: [u8; 32])  // a regular file that has one name
+  | file(mode: Int, size: Int, sha256: [u8; 32])  // one with several, or any in an older manifest
   | link(target: List<u8>)
   | special  // a named pipe, a socket or a device
   | unread   // it couldn't be read, or was plainly different without reading it
+
+// Whether what's found passes for this item, as it was loaded.
+fn Item.accepts(self, found: Item) -> Bool {
+  // What's untouched passes, and a file that had one name doesn't pass with more.
+  claim if found == self { result }
+  claim if self is not :file(..) { result == (found == self) }
+
+  // Any other file is judged by its mode and contents alone.
+  claim if self is :file(mode, size, sha256) {
+    result == (found == self or found == :sole_file(mode, size, sha256))
+  }
+
+  match found {
+    :sole_file(mode, size, sha256) => self == found or self == :file(mode, size, sha256)
+    else => self == found
+  }
+}
 
 // The keys are paths from the top of the sandbox, such as alps and alps/tiles/1.
 pub data Manifest { items: Map<Text, Item> = Map() }
@@ -26,7 +44,7 @@ pub fn compare(expected: Manifest, found: Manifest) -> Differences {
     result.changed.has(path)
       == (expected.items.has(path)
         and found.items.has(path)
-        and found.items[path] != expected.items[path])
+        and not expected.items[path].accepts(found.items[path]))
   }
 
   // What's removed as a stray is everything that wasn't loaded, and never a part of the region.
@@ -38,7 +56,7 @@ pub fn compare(expected: Manifest, found: Manifest) -> Differences {
   for path, item in expected.items {
     match found.items.get(path) {
       none => missing.push(path)
-      some(actual) => if actual != item { changed.push(path) }
+      some(actual) => if not item.accepts(actual) { changed.push(path) }
     }
   }
 

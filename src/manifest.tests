@@ -12,7 +12,10 @@ test "strays alone need no reload" {
   expect Differences { missing: ["a"] }.needs_reload()
 }
 
-test "manifests have no differences exactly when they're equal" (a: Manifest, b: Manifest) {
+test "manifests have no differences either way exactly when they're equal" (
+  a: Manifest,
+  b: Manifest,
+) {
   expect compare(a, a) == Differences {}
-  expect (compare(a, b) == Differences {}) == (a == b)
+  expect (compare(a, b) == Differences {} and compare(b, a) == Differences {}) == (a == b)
 }

@@ -24,6 +24,18 @@ sandpool report > out
 grep -Eq '^keeper +1 +1 +0 +0 +0 +1 +0 +0:01:30 +alps/tiles$' out || fail "$(cat out)"
 ! grep '^reader' out || fail "the reader was blamed"
 
+echo "the same goes for a dead sample, and the copy keeps its contents and mode"
+rm -r kept
+new_pool alps 'echo peaks > tiles; chmod 444 tiles; chmod 555 .'
+"$PROGRAM" run --name keeper -r alps sh -c 'cp -al alps "$SANDPOOL/../kept"; exec sleep 60' &
+eventually test -e kept/tiles
+kill -s TERM $!
+expect_exit 143 wait $!
+expect_exit 0 sandpool verify
+expect_output 'sandbox 1: 0 added, 1 changed, 0 missing; 1 of its regions dropped\n'
+expect_exit 0 sh -c 'stat -c "%a %h" kept/tiles; cat kept/tiles; chmod 755 kept'
+expect_output '444 1\npeaks\n'
+
 echo "an original that's linked into a region is out of the next sample's reach"
 new_pool alps 'echo peaks > tiles'
 expect_exit 0 sandpool run --name linker -r alps sh -c \
