@@ -44,6 +44,16 @@ do
 done
 expect_text precious/file thesis
 
+echo "a loaded pipe gets its mode back"
+mkdir plumbing
+cat > plumbing/pool.json <<'END'
+{"sandboxes": 1, "regions": [{"name": "feed", "load": "mkfifo -m 644 p", "load_seconds": 5}]}
+END
+expect_exit 0 sandpool --pool plumbing run --name plumber -r feed sh -c 'chmod 000 feed/p'
+expect_text err '0 added, 1 changed, 0 missing'
+expect_exit 0 sandpool --pool plumbing run -r feed stat -c %a feed/p
+[ "$(cat out err)" = 644 ] || fail "the next sample found: $(cat out err)"
+
 echo "sixty runs share four sandboxes"
 rm pool/history.jsonl
 runs=
