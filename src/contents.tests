@@ -1,4 +1,4 @@
-import system { FakeDisk }
+import system { FakeDisk, FileKind }
 import ./manifest { Differences, compare }
 
 with Fs, Disk, FileInfo, FileControl = FakeDisk.new()
@@ -146,4 +146,54 @@ test "a file is changed exactly if another name reaches it, unless its loader le
   for loot in Loot.all {
     expect changed.has(loot.path) == (reached.has(loot) and not excused.has(loot))
   }
+}
+
+// The simulated disk can't make a socket or a device, so this shows each pipe as another kind.
+data Disguise { kind: FileKind }
+
+Disguise is unix.FileInfo {
+  forward stat_of, id_of, open_parent, read_folder, read_names, read_link_in, disk_space
+  forward get_attribute, read_attributes, check_access, has_writer_in, real_path_of
+  forward take_cause, forget_causes, are_new_files_private
+
+  fn stat(self, at: system.At, follow: Bool) -> FileInfo.stat {
+    match FileInfo.stat(at, follow) {
+      :ok(found) if found.kind is :pipe => :ok(unix.Metadata { ..found, kind: @kind })
+      other => other
+    }
+  }
+}
+
+// Puts an empty thing of this kind and mode at alps/thing, and describes the region, or examines
+// it if there's a manifest.
+fn with_thing(sandbox: io.Folder, kind: FileKind, mode: Int, expected: Manifest?) -> Manifest {
+  sandbox.remove("alps/thing")
+  match kind {
+    :file => sandbox.save("alps/thing", "")
+    :folder => sandbox.make_folders("alps/thing")
+    else => file_details.make_pipe("box/alps/thing", 0o600)
+  }
+
+  file_details.chmod("box/alps/thing", mode)
+  with FileInfo = Disguise { kind } {
+    if expected is some(loaded) {
+      examine(sandbox, "alps", loaded)
+    } else {
+      describe(sandbox, "alps")
+    }
+  }
+}
+
+test "whatever was loaded is changed exactly if its kind or its mode is" {
+  kinds: [FileKind] = [:file, :folder, :pipe, :socket, :char_device, :block_device]
+  loaded_kind = each(kinds)
+  found_kind = each(kinds)
+  flipped_bit = each(0, 0o001, 0o020, 0o200, 0o400, 0o1000, 0o4000)
+
+  sandbox = loaded_sandbox()
+  expected = with_thing(sandbox, loaded_kind, 0o755, none)
+  found = with_thing(sandbox, found_kind, 0o755 ^ flipped_bit, expected)
+  is_same = found_kind == loaded_kind and flipped_bit == 0
+  expect compare(expected, found)
+    == Differences { changed: if is_same { [] } else { ["alps/thing"] } }
 }
