@@ -27,8 +27,8 @@ The spec is a short brief. These are the readings that the program follows. The 
 - Only one sandpool looks over the pool at a time, so one that's suspended just then holds up the others. A run gives up on it when `--wait` runs out, but allows it at least 5 seconds.
 - A region whose `load` command has changed is removed and loaded again. One that's no longer declared costs nothing to remove.
 - If `sandboxes` is lowered, the higher-numbered ones are left on the disk and ignored.
-- Verifying reads every file. It compares names, kinds, modes, contents and link targets, but not times, owners or extended attributes. Of a named pipe, a socket or a device, it only checks that one of those is still there.
-- A region that an earlier sandpool loaded isn't checked for new hard links until it's next loaded.
+- Verifying reads every file. It compares names, kinds, modes, contents and link targets, but not times, owners or extended attributes. Of a named pipe, a socket or a device, it compares the kind and the mode, and not a device's numbers.
+- A region that an earlier sandpool loaded isn't checked for new hard links, or for which kind and mode a pipe, a socket or a device has, until it's next loaded.
 - A loader that makes a hard link to another region's file has damaged that region, if the file was loaded with one name.
 - What a sample writes outside its sandbox, even in `..`, is neither removed nor reported.
 - Strays are just removed. If anything that was loaded is changed or missing, its whole region is reloaded on return. In an abandoned sandbox it's dropped until a run needs it.

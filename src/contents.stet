@@ -31,7 +31,7 @@ fn could_be(item: Item, metadata: unix.Metadata) -> Bool {
   match item {
     :sole_file(_, size, _) | :file(_, size, _) => metadata.kind is :file and metadata.size == size
     :folder(_) => metadata.kind is :folder
-    :link(_) | :special => metadata.kind is not :file | :folder
+    :link(_) | :node(..) | :special => metadata.kind is not :file | :folder
     :unread => false
   }
 }
@@ -67,7 +67,11 @@ fn scan(sandbox: io.Folder, name: Str, should_read: fn(Str, unix.Metadata) -> Bo
       :file =>
         files.push(UnhashedFile { path, mode: found.mode, size: found.size, names: found.links })
       :link => items[path] = :link(file_trees.link_target_of(entry))
-      :pipe | :socket | :char_device | :block_device | :unknown => items[path] = :special
+      :pipe => items[path] = :node(:pipe, found.mode)
+      :socket => items[path] = :node(:socket, found.mode)
+      :char_device => items[path] = :node(:char_device, found.mode)
+      :block_device => items[path] = :node(:block_device, found.mode)
+      :unknown => items[path] = :special
     }
 
     :enter

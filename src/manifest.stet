@@ -1,28 +1,35 @@
 // What a region's folder holds, and how that differs from what it should hold.
 import bytes { Bytes }
 
+pub type NodeKind = pipe | socket | char_device | block_device
+
 // Times and owners are left out, since reading or restoring a file would change some of them.
 pub type Item =
   | folder(mode: Int)
   | sole_file(mode: Int, size: Int, sha256: [u8; 32])  // a regular file that has one name
   | file(mode: Int, size: Int, sha256: [u8; 32])  // one with several, or any in an older manifest
   | link(target: List<u8>)
-  | special  // a named pipe, a socket or a device
+  | node(kind: NodeKind, mode: Int)
+  | special  // a node in an older manifest, or a kind that the system doesn't name
   | unread   // it couldn't be read, or was plainly different without reading it
 
 // Whether what's found passes for this item, as it was loaded.
 fn Item.accepts(self, found: Item) -> Bool {
-  // What's untouched passes, and a file that had one name doesn't pass with more.
+  // What's untouched passes. A file that had one name doesn't pass with more, nor a node with
+  // another kind or mode.
   claim if found == self { result }
-  claim if self is not :file(..) { result == (found == self) }
+  claim if self is not :file(..) | :special { result == (found == self) }
 
   // Any other file is judged by its mode and contents alone.
   claim if self is :file(mode, size, sha256) {
     result == (found == self or found == :sole_file(mode, size, sha256))
   }
 
+  claim if self is :special { result == (found is :special | :node(..)) }
+
   match found {
     :sole_file(mode, size, sha256) => self == found or self == :file(mode, size, sha256)
+    :node(..) => self == found or self is :special
     else => self == found
   }
 }
