@@ -1,9 +1,10 @@
 # Notes
 
 ## Open questions about the spec
-The spec is a short brief. These are the readings that the program follows. The first needs the owner's decision.
+The spec is a short brief. These are the readings that the program follows. The first two need the owner's decision.
 
 - **Does rule 9 cover a link that a sample makes to a file in another sandbox?** Only a sample's own sandbox is checked when it ends. If it links an idle sandbox's file, as by `cp -al` of the whole pool, that's like writing there: the next borrower gets the link and is blamed, unless `verify` or a load finds it first. Closing this would mean checking a clean sandbox before each run.
+- **Is a working folder still in its sandbox once it has been removed?** It's taken not to be, so its process doesn't hold the sandbox, though it could still write there through `..`. Stet can't tell where such a folder was, and counting them all would let any shell in a removed folder hold every dead borrower's sandbox.
 - **Who declares a preparation cost, and how is a region loaded?** The pool's owner gives each region a shell command and two costs, for loading it and for removing it. A sandbox's cost for a run is the sum over what differs.
 - **Should a run end while children of its sample live on?** It waits for them, since the sandbox can't be checked before they're gone. It kills them only if asked to, or if the run itself is stopped or killed.
 - **Is an abandoned sandbox free?** Yes, once its borrower's processes are gone. It competes by what it's recorded to hold. If it wins, it's verified, and the choice is made again with what it really holds.

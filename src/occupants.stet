@@ -16,7 +16,8 @@ pub type Census { folders: Map<Int, WorkingFolder> }
 
 pub fn Census.new() -> Census { Census { folders: Map() } }
 
-// Returns their ids, leaving out this process and those that this account can't see.
+// Returns the ids of the processes that are working in a sandbox, leaving out this one and those
+// that this account can't see.
 pub fn Census.working_in(edit self, layout: Layout, number: Int) -> List<Int> {
   // A sample may have left a link in the sandbox's place, so its own name isn't resolved.
   parent = io.real_path(layout.sandboxes()) catch io.Error { reason: :missing, .. } { return [] }
