@@ -1,10 +1,10 @@
 # Notes
 
 ## Open questions about the spec
-The spec is a short brief. These are the readings that the program follows. The first two need the owner's decision.
+The spec is a short brief. These are the readings that the program follows.
 
-- **Does rule 9 cover a link that a sample makes to a file in another sandbox?** Only a sample's own sandbox is checked when it ends. If it links an idle sandbox's file, as by `cp -al` of the whole pool, that's like writing there: the next borrower gets the link and is blamed, unless `verify` or a load finds it first. Closing this would mean checking a clean sandbox before each run.
-- **Is a working folder still in its sandbox once it has been removed?** It's taken not to be, so its process doesn't hold the sandbox, though it could still write there through `..`. Stet can't tell where such a folder was, and counting them all would let any shell in a removed folder hold every dead borrower's sandbox.
+- **Does a suite choose its sample again once an abandoned sandbox has been verified?** No. The sandbox counts by its record when the sample is chosen. That sample then gets its sandbox as any run does, so only the sandbox is chosen again.
+- **Where does a suite say that a sandbox is held, when it has yet to choose a sample?** In the log of every sample that's still waiting, since a run's messages go only to the logs.
 - **Who declares a preparation cost, and how is a region loaded?** The pool's owner gives each region a shell command and two costs, for loading it and for removing it. A sandbox's cost for a run is the sum over what differs.
 - **Should a run end while children of its sample live on?** It waits for them, since the sandbox can't be checked before they're gone. It kills them only if asked to, or if the run itself is stopped or killed.
 - **Is an abandoned sandbox free?** Yes, once its borrower's processes are gone. It competes by what it's recorded to hold. If it wins, it's verified, and the choice is made again with what it really holds.
@@ -19,7 +19,10 @@ The spec is a short brief. These are the readings that the program follows. The 
 6. Cleaning a sandbox never changes anything outside it.
 7. The report blames a mess on the sample that made it, and counts each run once.
 8. A dead borrower's sandbox is neither cleaned nor lent while a process is still working in it.
-9. No link that an earlier sample made to a file that was loaded with one name lets an outside edit reach my sample, or my sample's write reach outside.
+9. No link that an earlier sample made to a file in its own sandbox, if that was loaded with one name, lets an outside edit reach my sample, or my sample's write reach outside.
+10. Each sample of a suite runs at most once and gets exactly one result, its own. It's `pass` only if it ran and exited with 0 in time.
+11. One sample's end, timeout or killing never stops another's processes.
+12. Every rule of the pool holds for a suite's samples as for separate runs, even beside other runs and suites.
 
 ## Other rules that a user would notice
 - A pool belongs to one Unix account.
@@ -45,7 +48,15 @@ The spec is a short brief. These are the readings that the program follows. The 
 - A process that `--linger` can't kill, as under sudo, is waited for.
 - sandpool adopts the orphans of a job that it inherited from its shell, and spares them. But if a run is stopped or killed, or leaves processes, one that was orphaned in its last moments is taken for the sample's.
 - A relative folder in PATH is searched from the sandbox.
-- A sample gets sandpool's standard input, unless that's a terminal. One that reads from the terminal itself is killed.
+- Outside a suite, a sample gets sandpool's standard input, unless that's a terminal. One that reads from the terminal itself is killed.
 - A run counts as leaving processes if `--linger` stopped them, or if they outlived the sample by more than about half a second.
 - If the disk refuses a run's entry, its mess is erased anyway and the entry is tried again. A run that's stopped between those tries is reported with what's left of its mess.
 - The history is history.jsonl in the pool, and removing it starts the report afresh. Its damaged lines are left out with a warning.
+- A suite goes by pool.json as it was when the suite began.
+- `timeout_seconds` needn't be whole. A sample has timed out unless its processes were seen to be gone within its limit.
+- A suite's sample counts toward `--jobs` from when it's chosen until its sandbox has been repaired, and its result is given then. The next isn't chosen until this one has its sandbox.
+- A suite stops counting a sandbox as free once a sample has failed to repair it, until it's seen clean. If none can be repaired, each sample tries them all and gets `error`.
+- A sample that loses the last free sandbox to another run goes back to waiting.
+- A log is replaced when its sample is chosen, or when there's first something to say in it. So a suite that's stopped may leave the earlier logs of samples that it never reached.
+- A sample whose log can't be written gets `error`, and the reason goes to standard error. So does one whose own sandpool process is stopped or killed, with the reason in its log.
+- A sample that ended before its suite was stopped has a result if its sandbox had been inspected, even if the repair was cut short. `unfinished` is only printed at the end.
