@@ -21,11 +21,13 @@ pub data Launch {
   folder: Path,
   variables: List<exec.Variable>,
   input: exec.Stdio,
-  linger: Duration,  // how long its processes may outlive it before they're stopped
+  linger: Duration,           // how long its processes may outlive it before they're stopped
+  limit: Duration = forever,  // how long it and its processes may take
 }
 
-// The exit code is as a shell gives it.
-pub data Ending { exit_code: u8, left_processes: Bool = false }
+// The exit code is as a shell gives it. A command is late unless its processes were seen to be gone
+// within its limit.
+pub data Ending { exit_code: u8, left_processes: Bool = false, is_late: Bool = false }
 
 pub data Interrupted {}
 
@@ -69,16 +71,16 @@ pub fn run(launch: Launch, lock_path: Path) -> Ending {
 
   // A shell may have given this process children of its own, as with `> >(tee log)`.
   var bystanders = adopted()
-  ending = watch(start(launch, lock_path), launch.program, edit bystanders) catch Interrupted(e) {
+  started = Clock.monotonic()
+  ending = watch(start(launch, lock_path), launch, started, edit bystanders) catch Interrupted(e) {
     as_cleanup(() => kill_adopted(bystanders))
     fail e
   }
 
   // A tree passes to this process if its supervisor is killed, which looks like a command that was.
-  // So does a leftover that the supervisor gives up on.
-  if ending.exit_code == unix.SignalKind.kill.exit_code() or ending.left_processes {
-    kill_adopted(bystanders)
-  }
+  // So does a process that the supervisor gives up on.
+  was_killed = ending.exit_code == unix.SignalKind.kill.exit_code()
+  if was_killed or ending.left_processes or ending.is_late { kill_adopted(bystanders) }
 
   _all_gone = io.lock(lock_path)
   ending
@@ -108,13 +110,33 @@ fn kill_adopted(spared: [Int]) {
 
 // A tree's own orphans go to its supervisor, so any that this process adopts while that's alive are
 // added to `bystanders`.
-fn watch(take child: exec.Child, program: Str, edit bystanders: List<Int>) -> Ending {
+fn watch(
+  take child: exec.Child,
+  launch: Launch,
+  started: MonotonicTime,
+  edit bystanders: List<Int>,
+) -> Ending {
+  // It's only in time if the clock said so after the wait that found its processes gone.
+  claim if succeeds and not result.is_late {
+    last Clock.monotonic returned now and now - started < launch.limit
+  }
+
+  claim if succeeds and not result.is_late {
+    after Exec.wait returned _ { Clock.monotonic returned _ }
+  }
+
+  program = launch.program
   Exec.defer_reaping(child, true)
   pid = Exec.pid(child)
   var had_exited = false, is_outlived = false
   loop {
+    time_left = launch.limit - (Clock.monotonic() - started)
+    if time_left <= 0s {
+      return Ending { exit_code: stop(child), left_processes: is_outlived, is_late: true }
+    }
+
     before_waiting = Exec.adopted()
-    code = match tasks.limit_waits(watch_interval, () => Exec.wait(child)) {
+    code = match tasks.limit_waits(min(watch_interval, time_left), () => Exec.wait(child)) {
       :exited(status) => status
       :killed(signal) => 128 + signal
       :stopped(_) => {
@@ -123,7 +145,7 @@ fn watch(take child: exec.Child, program: Str, edit bystanders: List<Int>) -> En
         continue
       }
       :timed_out | :canceled | :malformed if tasks.is_canceled() => {
-        _ = exec.stop(child, :term, grace)
+        _ = stop(child)
         fail Interrupted {}
       }
       :timed_out | :canceled => {
@@ -142,7 +164,17 @@ fn watch(take child: exec.Child, program: Str, edit bystanders: List<Int>) -> En
     }
 
     left_processes = is_outlived or Exec.killed_leftovers(child)
-    return Ending { exit_code: u8(code), left_processes }
+    is_late = Clock.monotonic() - started >= launch.limit
+    return Ending { exit_code: u8(code), left_processes, is_late }
+  }
+}
+
+// The supervisor passes each signal on to the whole tree. Returns the command's exit code.
+fn stop(child: exec.Child) -> u8 {
+  match exec.stop(child, :term, grace) {
+    :exited(status) => u8(status)
+    :killed(signal) => u8(128 + signal)
+    :timed_out | :gone => unix.SignalKind.kill.exit_code()
   }
 }
 
