@@ -4,7 +4,7 @@ import uuid
 import ./config { Config }
 import ./history { Run }
 import ./plan { Loaded, Plan }
-import ./pool { Pool }
+import ./pool { NoSandbox, Pool }
 import ./processes { CannotStart, Ending }
 import ./sandbox { LoadFailed, Return, Sample, Sandbox }
 
@@ -15,8 +15,22 @@ pub data Request {
   wait: Duration,
 }
 
-// Returns the sample's exit code.
-pub fn run_sample(pool: Pool, request: Request) -> u8 {
+// What a run tells its caller on the way. The number is a sandbox's that can't be repaired.
+pub type Progress = passed_over(number: Int) | borrowed
+
+// `is_messy` is none if the sandbox couldn't be inspected.
+pub data Outcome { ending: Ending, is_messy: Bool? }
+
+pub fn run_sample(pool: Pool, request: Request, tell: fn(Progress) fails io.Error) -> Outcome {
+  // The sample runs at most once, and not at all if there was no sandbox for it.
+  claim Sandbox.lend.calls.size <= 1
+  claim if fails NoSandbox { Sandbox.lend never called }
+
+  // An exit code of 0 is the sample's own.
+  claim if succeeds and result.ending.exit_code == 0 {
+    Sandbox.lend(_, _, request.sample) returned result.ending
+  }
+
   // The sample's sandbox is recorded to hold each region that it asked for, as it's declared now,
   // and no other.
   claim before Sandbox.lend(sandbox, _, _) {
@@ -46,7 +60,7 @@ pub fn run_sample(pool: Pool, request: Request) -> u8 {
   // It's the sandbox that was chosen for those regions.
   claim before Sandbox.lend(sandbox, _, _) {
     last Config.select(pool.config, request.regions) returned wanted
-      and any Pool.borrow(_, regions, _) returned chosen {
+      and any Pool.borrow(_, regions, _, _) returned chosen {
         regions == wanted and chosen.number == sandbox.number
       }
   }
@@ -54,7 +68,7 @@ pub fn run_sample(pool: Pool, request: Request) -> u8 {
   // The run goes on record under its own name, with the declared costs.
   claim before Sandbox.lend(_, run, _) {
     run.sample == request.name
-      and any Pool.borrow(_, wanted, _) returned chosen {
+      and any Pool.borrow(_, wanted, _, _) returned chosen {
         run.from_scratch_seconds == plan.declared_cost([], wanted, pool.config.regions)
           and run.preparation_seconds
             == plan.declared_cost(chosen.record.regions, wanted, pool.config.regions)
@@ -80,7 +94,8 @@ pub fn run_sample(pool: Pool, request: Request) -> u8 {
   }
 
   wanted = pool.config.select(request.regions)
-  var sandbox = pool.borrow(wanted, request.wait)
+  var sandbox = pool.borrow(wanted, request.wait, number => tell(:passed_over(number)))
+  tell(:borrowed)
 
   started = Clock.monotonic()
   changes = Plan.of(sandbox.record.regions, wanted)
@@ -111,7 +126,7 @@ pub fn run_sample(pool: Pool, request: Request) -> u8 {
     Log.line("sandpool: couldn't repair sandbox {sandbox.number}: {e}")
   }
 
-  ending.exit_code
+  Outcome { ending, is_messy: sandbox.came_back_messy }
 }
 
 // After a load that fails, the sandbox is left fit to lend.

@@ -2,7 +2,7 @@
 import sim
 import tasks
 import server/scenarios {
-  CommandResult, power_loss, read_file, run_command, start_command, wait, write_file,
+  CommandResult, main_host, power_loss, read_file, run_command, start_command, wait, write_file,
 }
 import ./main
 import ./world { loads, pool_json, pristine }
@@ -152,5 +152,33 @@ test "simultaneous runs don't hide a cheap sandbox from each other" with scenari
     expect results[0] == CommandResult { stdout: "/here/pool/sandboxes/2\n" }
     expect results[2] == CommandResult { stdout: "/here/pool/sandboxes/1\n" }
     expect loads() == "alps oslo"
+  })
+}
+
+// Stands in for main. It runs a sample with these steps, and prints all that it's told.
+fn narrate() -> u8 {
+  steps = Env.args().map(step => "{step}")
+  sample = Sample { program: "sample", arguments: steps, linger: forever }
+  request = Request { name: "told", sample, regions: ["alps"], wait: 0s }
+  outcome = run_sample(Pool.open("pool"), request, news => Console.print("{news}")) catch e {
+    return io.report(125, "{e}")
+  }
+
+  if outcome.is_messy is some(is_messy) {
+    Console.print(if is_messy { "messy" } else { "tidy" })
+  }
+
+  outcome.ending.exit_code
+}
+
+test "a run's caller hears of its sandbox, and of a mess that can't be repaired" with scenarios {
+  world.with_pool(narrate, () => {
+    expect run_command("where").stdout == "borrowed\n/here/pool/sandboxes/1\ntidy\n"
+    expect run_command("sync remove=alps/index write=/here/offline").stdout == "borrowed\nmessy\n"
+
+    write_file("pool/sandboxes/1/remote/thesis", "years of work")
+    write_file("pool/sandboxes/2/remote/thesis", "years of work")
+    main_host().edit_disk(disk => disk.mount("pool/sandboxes/1/remote"))
+    expect run_command("where").stdout == "passed_over(1)\nborrowed\n"
   })
 }

@@ -99,8 +99,10 @@ fn describe(verified: Damage?) -> Text {
 fn perform(top: Path, action: Action) -> u8 {
   opened = Pool.open(top)
   match action {
-    :run(program, arguments, options) =>
-      return loan.run_sample(opened, options.request(program, arguments.texts()))
+    :run(program, arguments, options) => {
+      request = options.request(program, arguments.texts())
+      return loan.run_sample(opened, request, _ => {}).ending.exit_code
+    }
     :status => io.with_stdout(add => add(status.format(opened.look())))
     :report => print_report(opened)
     :verify => return verify_all(opened)

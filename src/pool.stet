@@ -66,7 +66,13 @@ NoSandbox is Shown {
 }
 
 // Locks the free sandbox that's cheapest to prepare. If none is free, it waits for up to `wait`.
-pub fn Pool.borrow(self, wanted: [Region], wait: Duration) -> Sandbox {
+// `passed_over` gets the number of each sandbox that can't be repaired.
+pub fn Pool.borrow(
+  self,
+  wanted: [Region],
+  wait: Duration,
+  passed_over: fn(Int) fails io.Error,
+) -> Sandbox {
   claim if succeeds { result.is_trusted }
 
   // It's the winner of a survey of the whole pool, apart from those that couldn't be repaired.
@@ -106,6 +112,7 @@ pub fn Pool.borrow(self, wanted: [Region], wait: Duration) -> Sandbox {
       if tasks.is_canceled() { fail Interrupted {} }
       Log.line("sandpool: passing over sandbox {chosen.number}, which can't be repaired: {e}")
       unusable.add(chosen.number)
+      passed_over(chosen.number)
       continue
     }
   }
