@@ -19,6 +19,12 @@ pub data Config { sandboxes: SandboxCount, regions: List<Region> }
 pub Region is Json
 pub Config is Json
 
+pub data BadFile { file: Text, cause: json.Error }
+
+BadFile is Shown {
+  fn text(self) -> LogLine { "{@file}: {@cause}" }
+}
+
 pub data UnknownRegion { name: Text }
 
 UnknownRegion is Shown {

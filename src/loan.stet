@@ -21,7 +21,7 @@ pub type Progress = passed_over(number: Int) | borrowed
 // `is_messy` is none if the sandbox couldn't be inspected.
 pub data Outcome { ending: Ending, is_messy: Bool? }
 
-pub fn run_sample(pool: Pool, request: Request, tell: fn(Progress) fails io.Error) -> Outcome {
+pub fn run_sample<E>(pool: Pool, request: Request, tell: fn(Progress) fails E) -> Outcome {
   // The sample runs at most once, and not at all if there was no sandbox for it.
   claim Sandbox.lend.calls.size <= 1
   claim if fails NoSandbox { Sandbox.lend never called }

@@ -13,6 +13,8 @@ import ./processes
 import ./report { Report }
 import ./sandbox { Sample, Sandbox }
 import ./status
+import ./suite
+import ./worker
 
 // Lends sandbox folders, loaded with map regions, to sample runs.
 data Options {
@@ -22,6 +24,7 @@ data Options {
 
 type Action =
   | run(program: Text, arguments: cli.Rest, RunOptions)  // run a sample in a sandbox
+  | suite(file: cli.File, SuiteOptions)  // run all of the samples that a file lists
   | status  // list the sandboxes
   | report  // show the time saved, and which samples leave a mess
   | verify  // check every free sandbox now, and remove what is damaged
@@ -33,6 +36,14 @@ data RunOptions {
   linger: Duration?,    // stop the processes that outlive the sample by this long
 }
 
+data SuiteOptions {
+  jobs: Jobs?,         // run at most this many at once (default: the number of sandboxes)
+  timeout: Duration?,  // stop a sample after this long, unless it has its own timeout_seconds
+  logs: cli.File?,     // the folder for each sample's NAME.log (default: ./logs)
+}
+
+type Jobs = Int where it >= 1
+
 Options is cli.Cli { pool as "--pool FOLDER", command as "COMMAND" }
 
 RunOptions is cli.Cli {
@@ -40,6 +51,10 @@ RunOptions is cli.Cli {
   name as "--name NAME",
   wait as "--wait DURATION",
   linger as "--linger DURATION"
+}
+
+SuiteOptions is cli.Cli {
+  jobs as "--jobs N", timeout as "--timeout DURATION", logs as "--logs FOLDER"
 }
 
 // As with env and timeout, these codes are unlikely to be mistaken for a sample's own.
@@ -51,7 +66,10 @@ const own_failure: u8 = 125
 claim never uses erasing.erase except [Sandbox.verify, Sandbox.erase_unlisted]
 claim never uses io.Folder.remove_tree except [erasing.erase]
 claim never uses io.remove_tree
-claim never uses programs except [Sandbox.lend, Sandbox.load]
+
+claim never uses Exec.spawn except [Sandbox.lend, Sandbox.load, processes.start_copy]
+claim never uses Exec.replace
+claim never uses programs except [Sandbox.lend, Sandbox.load, processes.socket_to_parent, suite.run]
 
 const time_to_stop = processes.grace * 2
 
@@ -62,6 +80,16 @@ fn RunOptions.request(self, program: Str, arguments: [Text]) -> loan.Request {
     sample: Sample { program, arguments, linger: @linger else forever },
     regions: @regions,
     wait: @wait else forever,
+  }
+}
+
+fn SuiteOptions.request(self, file: cli.File, sandboxes: Int) -> suite.Request {
+  suite.Request {
+    file: file.path(),
+    folder: "{file.setting().parent_folder()}",
+    logs: @logs?.path() else "logs",
+    jobs: @jobs else sandboxes,
+    usual_limit: @timeout else forever,
   }
 }
 
@@ -103,6 +131,8 @@ fn perform(top: Path, action: Action) -> u8 {
       request = options.request(program, arguments.texts())
       return loan.run_sample(opened, request, _ => {}).ending.exit_code
     }
+    :suite(file, options) =>
+      return suite.run(opened, options.request(file, opened.config.sandboxes))
     :status => io.with_stdout(add => add(status.format(opened.look())))
     :report => print_report(opened)
     :verify => return verify_all(opened)
@@ -112,12 +142,17 @@ fn perform(top: Path, action: Action) -> u8 {
 }
 
 pub fn main() -> u8 {
-  options = cli.read<Options>("sandpool") catch e { return cli.report(e) }
-  top: Path = options.pool?.path() else settings.path("SANDPOOL") else "pool"
+  options: Options? = if worker.is_this_process() {
+    none
+  } else {
+    cli.read<Options>("sandpool") catch e { return cli.report(e) }
+  }
+
+  top: Path = options?.pool?.path() else settings.path("SANDPOOL") else "pool"
 
   // A signal cancels the work, which stops the sample and leaves its sandbox to be verified later.
   (exit_code, received) = sockets.until_signal([:int, :term, :hup, :quit], time_to_stop, () => {
-    perform(top, options.command) catch e {
+    (if options is some(given) { perform(top, given.command) } else { worker.work(top) }) catch e {
       if not tasks.is_canceled() { Log.line("sandpool: {e}") }
       if e is pool.NoSandbox(:all_busy | :held_up) { none_free } else { own_failure }
     }

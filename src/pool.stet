@@ -3,7 +3,7 @@ import io
 import json
 import system
 import tasks
-import ./config { Config, Region }
+import ./config { BadFile, Config, Region }
 import ./damage { Damage }
 import ./layout { Layout }
 import ./occupants { Census }
@@ -14,19 +14,18 @@ import ./sandbox { Attempt, Sandbox }
 
 pub type Pool { pub readonly layout: Layout, pub readonly config: Config }
 
-data BadConfig { file: Text, cause: json.Error }
-
-BadConfig is Shown {
-  fn text(self) -> LogLine { "{@file}: {@cause}" }
-}
-
 pub fn Pool.open(top: Path) -> Pool {
-  layout = Layout { top }
-  file = layout.config()
+  file = Layout { top }.config()
   declared = config.parse(io.read(file)) catch json.Error(cause) {
-    fail BadConfig { file: file.display(), cause }
+    fail BadFile { file: file.display(), cause }
   }
 
+  Pool.of(top, declared)
+}
+
+// For a pool whose pool.json has been read already.
+pub fn Pool.of(top: Path, declared: Config) -> Pool {
+  layout = Layout { top }
   io.make_folders(layout.state())
   Pool { layout, config: declared }
 }
@@ -48,7 +47,7 @@ pub fn Pool.look(self) -> List<Sighting> {
 }
 
 // The system can't wait for whichever of several locks comes first, so a run has to poll.
-const poll_interval = 100ms
+pub const poll_interval = 100ms
 
 // Even a run that won't wait for a sandbox has to let other runs finish their surveys.
 const survey_patience = 5s
@@ -67,11 +66,11 @@ NoSandbox is Shown {
 
 // Locks the free sandbox that's cheapest to prepare. If none is free, it waits for up to `wait`.
 // `passed_over` gets the number of each sandbox that can't be repaired.
-pub fn Pool.borrow(
+pub fn Pool.borrow<E>(
   self,
   wanted: [Region],
   wait: Duration,
-  passed_over: fn(Int) fails io.Error,
+  passed_over: fn(Int) fails E,
 ) -> Sandbox {
   claim if succeeds { result.is_trusted }
 

@@ -2,6 +2,7 @@
 // command started is alive.
 import exec
 import io
+import net
 import system
 import tasks
 import unix
@@ -202,6 +203,33 @@ fn start(launch: Launch, lock_path: Path) -> exec.Child {
   match exec.start(exec.any_program(launch.program, launch.arguments), options) {
     :started(child) => child
     :not_runnable => fail CannotStart { program: launch.program, reason: none }
+    :failed(:canceled) => fail Interrupted {}
     :failed(reason) => fail CannotStart { program: launch.program, reason }
+  }
+}
+
+// Starts another sandpool, which has empty input and writes to `log`. It gets `socket` where a
+// command gets its lock, so that no command that it runs inherits it.
+pub fn start_copy(argument: Str, top: Path, log: Path, socket: net.ConnId) -> exec.StartResult {
+  options = exec.Start {
+    input: :discard,
+    output: :file(log, :append),
+    error: :same_as_output,
+    extra_fds: [socket],
+    first_extra_fd: lock_descriptor,
+    env: [exec.Variable { name: "SANDPOOL", value: exec.path_argument(top) }],
+    passes_inherited_fds: true,
+    argv0: "sandpool",
+    group: :new_group,  // Ctrl-Z mustn't keep it from enforcing a time limit.
+  }
+
+  exec.start(exec.any_program("/proc/self/exe", [argument]), options)
+}
+
+// The socket that `start_copy` gave this process. Its number has to be written out.
+pub fn socket_to_parent() -> net.Conn {
+  match Exec.inherited("100") {
+    :ok(socket) => socket
+    :failed(reason) => fail reason
   }
 }

@@ -344,7 +344,13 @@ fn Sandbox.try_to_note(self, entry: Entry) -> io.Error? {
   none
 }
 
-pub data Sample { program: Text, arguments: List<Text>, linger: Duration }
+pub data Sample {
+  program: Text,
+  arguments: List<Text>,
+  linger: Duration,
+  limit: Duration = forever,
+  suite_folder: Text? = none,  // the full path of the folder with its suite's file
+}
 
 // Runs a sample here, and returns once all of its processes are gone.
 pub fn Sandbox.lend(edit self, run: Run, sample: Sample) -> Ending {
@@ -364,26 +370,35 @@ pub fn Sandbox.lend(edit self, run: Run, sample: Sample) -> Ending {
       and lock == (old @layout).processes_lock(old @number)
   }
 
+  claim before processes.run(launch, _) { launch.limit == sample.limit }
+  claim if succeeds { last processes.run returned result }
+
   @is_trusted = false
   @save_state(:lent(run))
 
   // The sample has a process group of its own, so reading the terminal would suspend it.
   input: exec.Stdio = if Terminal.is_terminal(:input) { :discard } else { :inherit }
+  var variables: List<exec.Variable> = [@pool_variable()]
+  if sample.suite_folder is some(folder) {
+    variables.push(exec.Variable { name: "SANDPOOL_SUITE", value: folder })
+  }
+
   launch = Launch {
-    program: from_callers_folder(sample.program),
+    program: sample.full_program(),
     arguments: sample.arguments,
     folder: @layout.sandbox(@number),
-    variables: [@pool_variable()],
+    variables,
     input,
     linger: sample.linger,
+    limit: sample.limit,
   }
 
   processes.run(launch, @layout.processes_lock(@number))
 }
 
-fn from_callers_folder(program: Str) -> Text {
-  is_relative_path = program.has('/') and not program.starts_with("/")
-  if is_relative_path { "{io.real_path(".")}/{program}" } else { program }
+fn Sample.full_program(self) -> Text {
+  is_relative_path = @program.has('/') and not @program.starts_with("/")
+  if is_relative_path { "{@suite_folder else io.real_path(".")}/{@program}" } else { @program }
 }
 
 fn Sandbox.pool_variable(self) -> exec.Variable {

@@ -18,7 +18,7 @@ pub fn with_pool(main: concurrent fn() -> u8, scene: fn()) {
     main,
     autostart: false,
     files: [("pool/pool.json", pool_json), ("loads", "")],
-    other_programs: play,
+    other_programs: program => if program == "/proc/self/exe" { main() } else { play(program) },
     scene,
   )
 }
@@ -67,6 +67,12 @@ fn show() {
   }
 }
 
+fn print_folders() {
+  for folder in [Env.get("SANDPOOL_SUITE"), Env.get("SANDPOOL")] {
+    Console.print("{folder else ""}")
+  }
+}
+
 fn await_file(path: Path) {
   while not io.exists(path) and tasks.sleep(10s) is :woke {}
 }
@@ -102,6 +108,10 @@ fn perform(steps: [Text]) -> u8 {
       ("await", some(path)) => await_file(system.any_path(path))
       ("hold", some(path)) => hold_for_a_minute(system.any_path(path))
       ("enter", some(place)) => set_working_folder(place)
+      ("folders", none) => print_folders()
+      ("read", none) => io.write_stdout(io.read_stdin())
+      ("complain", _) => io.print_error("oops")
+      ("trace", some(name)) => io.append_lines("/here/trace", "{name}\n")
       ("exit", some(code)) => return u8(code.to_int() else panic("no number"))
       else => panic("unknown step {step}")
     }

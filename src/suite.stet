@@ -1,0 +1,134 @@
+// Runs all of a suite's samples, each as an ordinary run in a worker of its own.
+import io
+import json
+import system
+import tasks
+import ./board { Change, Stage }
+import ./config { BadFile, Region }
+import ./crew { Crew }
+import ./listing { Listed }
+import ./logs { Logs }
+import ./order { Waiting }
+import ./plan { Loaded }
+import ./pool { Pool }
+import ./results { Result }
+import ./worker { Job }
+
+pub data Request {
+  file: Path,
+  folder: Path,  // the one that the file is in
+  logs: Path,
+  jobs: Int,
+  usual_limit: Duration,
+}
+
+data Entrant { listed: Listed, wanted: List<Region> }
+
+type Suite {
+  pool: Pool,
+  request: Request,
+  full_folder: Text,
+  samples: List<Entrant>,
+  stages: List<Stage>,  // one for each sample
+  logs: Logs,
+  crew: Crew,
+}
+
+// Returns the exit code.
+pub fn run(pool: Pool, request: Request) -> u8 {
+  var suite = Suite.prepare(pool, request)
+  suite.play()
+
+  given = suite.stages.map(stage => stage.result())
+  names = suite.samples.map(sample => Text(sample.listed.name))
+  io.write_stdout(results.format(names, given))
+  if results.count_passed(given) == given.size { 0 } else { 1 }
+}
+
+// Checks all that can be checked before anything runs.
+fn Suite.prepare(pool: Pool, request: Request) -> Suite {
+  listed = listing.parse(io.read(request.file)) catch json.Error(cause) {
+    fail BadFile { file: request.file.display(), cause }
+  }
+
+  samples =
+    listed.map(sample => Entrant { listed: sample, wanted: pool.config.select(sample.regions) })
+  Suite {
+    pool,
+    request,
+    full_folder: io.real_path(request.folder),
+    samples,
+    stages: List.filled(listed.size, Stage.waiting),
+    logs: Logs.create(request.logs),
+    crew: Crew.new(),
+  }
+}
+
+fn Suite.play(edit self) {
+  while @stages.has(:waiting) or not @crew.is_empty() {
+    if tasks.is_canceled() { break }
+    if board.has_room(@stages, @request.jobs) { @start_next() }
+    for news in @crew.wait(pool.poll_interval) {
+      if news.signal is some(number) and @stages[news.at] is :borrowing | :running {
+        @note(news.at, "the sandpool that was running it was killed by signal {number}")
+      }
+
+      @advance(news.at, news.change)
+    }
+  }
+}
+
+fn Suite.start_next(edit self) {
+  var waiting = List<Waiting>()
+  for at, sample in @samples {
+    if @stages[at] is :waiting { waiting.push(Waiting { at, wanted: sample.wanted }) }
+  }
+
+  first = waiting.first() else return
+  free = @survey() catch e { return @give_up(first.at, "{e}") }
+  chosen = order.next(waiting, free, @pool.config.regions) else return
+  @start(chosen.at) catch e { return @give_up(chosen.at, "{e}") }
+  @advance(chosen.at, :chosen)
+}
+
+// Returns each set of regions that a free sandbox has. No sandbox stays locked.
+fn Suite.survey(self) -> List<List<Loaded>> {
+  var free = List<List<Loaded>>()
+  for seen in @pool.look() {
+    if seen.is_free { free.push_unique(seen.record.regions) }
+  }
+
+  free
+}
+
+fn Suite.start(edit self, at: Size) {
+  sample = @samples[at].listed
+  job = Job {
+    config: @pool.config,
+    suite_folder: @full_folder,
+    sample,
+    usual_limit: @request.usual_limit,
+  }
+
+  @crew.start(at, job, @pool.layout.top, @logs.file_for(sample.name))
+}
+
+// For a sample that's waiting, and can't be given a worker.
+fn Suite.give_up(edit self, at: Size, reason: LogLine) {
+  if tasks.is_canceled() { return }
+  @note(at, reason)
+  @advance(at, :chosen)
+  @advance(at, :worker_gone)
+}
+
+fn Suite.note(edit self, at: Size, message: LogLine) {
+  @logs.add(@samples[at].listed.name, message)
+}
+
+fn Suite.advance(edit self, at: Size, change: Change) {
+  had_result = @stages[at] is :finished(_)
+  @stages[at] = @stages[at].after(change)
+  if @stages[at] is :finished(result) and not had_result {
+    Log.line("{system.unquoted_line(results.line(@samples[at].listed.name, result))}")
+  }
+}

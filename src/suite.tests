@@ -1,0 +1,165 @@
+// These tests run whole suites on a simulated machine.
+import server/scenarios { CommandResult, read_file, run_command, start_command, wait, write_file }
+import ./main
+import ./world { loads, pool_json, pristine }
+
+fn with_sandboxes(count: Int, scene: fn()) {
+  world.with_pool(main.main, () => {
+    write_file("pool/pool.json", pool_json.replace(`"sandboxes": 2`, "\"sandboxes\": {count}"))
+    scene()
+  })
+}
+
+fn words(text: Str) -> List<Text> { text.words().map(word => copy word) }
+
+// A sample that adds its name to the trace, and then follows `steps`.
+fn sample(name: Str, regions: Str = "", steps: Str = "", timeout: F64? = none) -> Listed {
+  command = words("sample trace={name} {steps}")
+  Listed { name, command, regions: words(regions), timeout_seconds: timeout }
+}
+
+fn write_suite(samples: [Listed], file: Str = "suite.json") {
+  write_file(file, "\{\"samples\": {json.encode(samples)}}")
+}
+
+// The samples that have started so far, in order.
+fn started() -> Text { (read_file("trace") else "").words().list().join(" ") }
+
+fn log_of(name: Str) -> Text? { read_file("logs/{name}.log") }
+
+test "samples run in the order that saves most, and are listed in the file's" with scenarios {
+  with_sandboxes(1, () => {
+    write_file("pool/pool.json", (read_file("pool/pool.json") else "").replace(": 30", ": 0"))
+    write_suite([
+      sample("a", "alps"),
+      sample("b", "oslo"),
+      sample("c", "alps"),
+      sample("d", "rome"),
+      sample("e", "alps oslo"),
+      sample("f", "oslo"),
+    ])
+
+    expect run_command("suite suite.json") == CommandResult {
+      stdout: "a: pass\nb: pass\nc: pass\nd: pass\ne: pass\nf: pass\n6 of 6 passed\n",
+      stderr: "b: pass\nf: pass\ne: pass\na: pass\nc: pass\nd: pass\n",
+    }
+
+    expect started() == "b f e a c d" and loads() == "oslo alps rome"
+  })
+}
+
+test "each sample gets its own result and log, and the others go on" with scenarios {
+  with_sandboxes(1, () => {
+    write_file(
+      "pool/pool.json",
+      (read_file("pool/pool.json") else "").replace(
+        `rome", "load": "fetch`,
+        `rome", "load": "fetch complain=once exit=9`,
+      ),
+    )
+    write_file("logs/reader.log", "last night's log, which was longer\n".repeat(9))
+    write_suite([
+      sample("hang", "alps", "write=alps/index sleep=30", timeout: 1.0),
+      sample("reader", "alps", "read show complain exit=125"),
+      sample("sailor", "rome"),
+      sample("litter", "", "write=note"),
+    ])
+
+    expect run_command("suite suite.json", input: "not for the samples\n") == CommandResult {
+      exit_code: 1,
+      stdout: "hang: timeout, mess\nreader: fail (exit 125)\nsailor: error\nlitter: pass, mess\n"
+        + "1 of 4 passed\n",
+      stderr: "litter: pass, mess\nsailor: error\nhang: timeout, mess\nreader: fail (exit 125)\n",
+    }
+
+    expect log_of("reader") == "{pristine(["alps"])}oops\n"
+    expect log_of("sailor") == "oops\nsandpool: loading rome failed with exit code 9\n"
+    expect log_of("litter") == "sandpool: repairing a mess: 1 added, 0 changed, 0 missing\n"
+    expect run_command("report").stdout.lines().last_items(2).map(row => words(row).join(" "))
+      == ["hang 1 1 0 0 0 1 0 0:01:30 alps/index", "litter 1 1 0 0 1 0 0 0:00:00 note"]
+  })
+}
+
+test "a mistake in the file is pointed out before anything runs" with scenarios {
+  (second, reason) = each(
+    (`"name": "lost", "regions": ["atlantis"]`, "pool.json has no region named atlantis"),
+    (`"name": "fine"`, "two samples are named fine"),
+    (`"name": "x", "timeout_seconds": 0`, `"samples[1].timeout_seconds": must be at least 1`),
+  )
+  with_sandboxes(1, () => {
+    first = json.encode(sample("fine", "alps"))
+    write_file("suite.json", "\{\"samples\": [{first}, \{\"command\": [\"sample\"], {second}}]}")
+    write_file("logs/fine.log", "last night")
+    result = run_command("suite suite.json")
+    expect result.exit_code == 125 and result.stdout == "" and result.stderr.ends_with("{reason}\n")
+    expect started() == "" and loads() == "" and log_of("fine") == "last night"
+  })
+}
+
+test "so is a logs folder that can't be made, or fewer than one job" with scenarios {
+  with_sandboxes(1, () => {
+    write_suite([sample("a")])
+    expect run_command("suite --logs suite.json/logs suite.json").exit_code == 125
+    expect run_command("suite --jobs {each("0", "-1")} suite.json").exit_code == 2
+    expect started() == ""
+  })
+}
+
+test "samples are told the file's folder, and the logs go where they're sent" with scenarios {
+  with_sandboxes(1, () => {
+    write_file("other/pool.json", pool_json)
+    write_suite([sample("..", "", "folders")], "night/suite.json")
+    expect run_command("--pool other suite --logs out/night night/suite.json").exit_code == 0
+    expect read_file("out/night/...log") == "/here/night\n/here/other\n"
+  })
+}
+
+test "as many run at once as --jobs and the sandboxes allow" with scenarios {
+  (option, names) =
+    each(("", "a b c"), ("--jobs 1", "a"), ("--jobs 2", "a b"), ("--jobs 9", "a b c"))
+  with_sandboxes(3, () => {
+    write_suite(["a", "b", "c", "d"].map(name => sample(name, "", "sleep=20")))
+    suite = start_command("suite {option} suite.json")
+    wait(10s)
+    expect started() == names
+    states = run_command("status").stdout
+    expect states.count("free") == 3 - words(names).size and states.contains("lent to a\n")
+    expect suite.wait_for_exit(2m) == 0 and started() == "a b c d"
+  })
+}
+
+test "a limit is the sample's own or else --timeout, and covers only its run" with scenarios {
+  with_sandboxes(1, () => {
+    _ = start_command("run sample sleep=30")
+    wait(1s)
+    write_suite([
+      sample("slow-load", "alps oslo rome", "remove=alps remove=oslo"),
+      sample("usual", "", "sleep=2"),
+      sample("patient", "", "sleep=4", timeout: 5.0),
+    ])
+
+    expect run_command("suite --timeout 1s suite.json").stdout
+      == "slow-load: pass, mess\nusual: timeout\npatient: pass\n2 of 3 passed\n"
+  })
+}
+
+test "a sample is chosen by the sandbox that's free when it can start" with scenarios {
+  with_sandboxes(2, () => {
+    _ = start_command("run -r oslo sample sleep=3600")
+    wait(5s)
+    _ = start_command("run -r rome sample sleep=30")
+    wait(5s)
+    write_suite([sample("north", "oslo"), sample("south", "rome")])
+    expect run_command("suite suite.json").exit_code == 0 and started() == "south north"
+  })
+}
+
+test "a sample whose log can't be written is an error, and the others go on" with scenarios {
+  with_sandboxes(1, () => {
+    write_file("logs/a.log/in the way", "")
+    write_suite([sample("a"), sample("b")])
+    result = run_command("suite suite.json")
+    expect result.stdout == "a: error\nb: pass\n1 of 2 passed\n" and started() == "b"
+    expect result.stderr.starts_with("sandpool: can't write the log of a: ")
+  })
+}

@@ -1,0 +1,81 @@
+// Each of a suite's samples is run by a worker, which is another sandpool process. So one sample's
+// orphans can't be taken for another's, and a long repair can't delay anyone's time limit.
+//
+// Its streams are those of an ordinary run whose output goes to a log. It reads its job from a
+// socket and writes its notices there, each as a line of JSON.
+import json { Json }
+import net
+import streams
+import system
+import tasks
+import time
+import ./board { Notice }
+import ./config { Config }
+import ./listing { Listed }
+import ./loan { Request }
+import ./pool { NoSandbox, Pool }
+import ./processes { Interrupted }
+import ./results { Result }
+import ./sandbox { Sample, Sandbox }
+
+// A worker's whole command line. It isn't for people, so --help leaves it out.
+pub const argument = "suite-worker"
+
+pub fn is_this_process() -> Bool { Env.args() is [only] and "{only}" == argument }
+
+pub data Job { config: Config, suite_folder: Text, sample: Listed, usual_limit: time.Milliseconds }
+
+pub Job is Json
+
+pub fn work(top: Path) -> u8 {
+  suite = processes.socket_to_parent()
+  var lines = streams.LineReader.new(system.no_limit)
+  if not suite.next_line(edit lines) { fail Interrupted {} }
+
+  job = json.decode<Job>(lines.line())
+  last_notice = attempt(Pool.of(top, job.config), job.request(), suite)
+  as_cleanup(() => tell(suite, last_notice))
+  0
+}
+
+// It doesn't wait for a sandbox, since another sample may save more by the time that one is free.
+fn Job.request(self) -> Request {
+  sample = Sample {
+    program: @sample.command[0],
+    arguments: @sample.command[1..],
+    linger: forever,
+    limit: @sample.limit(@usual_limit),
+    suite_folder: @suite_folder,
+  }
+
+  Request { name: @sample.name, sample, regions: @sample.regions, wait: 0s }
+}
+
+fn attempt(pool: Pool, request: Request, suite: net.Conn) -> Notice {
+  claim loan.run_sample.calls.size == 1
+
+  // The suite will try again, so the sample mustn't have run.
+  claim if succeeds and result is :none_free { Sandbox.lend never called }
+
+  claim if succeeds and result is :ended(given) and given.verdict is :passed {
+    any Sandbox.lend(_, _, lent) returned ending {
+      lent == request.sample and ending.exit_code == 0 and not ending.is_late
+    }
+  }
+
+  outcome = loan.run_sample(pool, request, progress => {
+    tell(suite, match progress {
+      :passed_over(number) => :passed_over(number)
+      :borrowed => :borrowed
+    })
+  }) catch NoSandbox(e) {
+    if e is :all_unusable { fail e }
+    return :none_free
+  }
+
+  // Its sandbox will be inspected later, and may well be found messy.
+  if outcome.is_messy is none and tasks.is_canceled() { fail Interrupted {} }
+  :ended(Result.of(outcome.ending, outcome.is_messy == true))
+}
+
+fn tell(suite: net.Conn, notice: Notice) { suite.add("{json.encode(notice)}\n") }
