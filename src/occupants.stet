@@ -12,9 +12,10 @@ const max_path_bytes = 4095
 
 // Where each process was working when it was first seen. It serves for one look over the pool, so
 // that the machine's processes aren't all examined again for each sandbox.
-pub type Census { folders: Map<Int, WorkingFolder> }
+pub type Census { folders: Map<Int, WorkingFolder>, left_out: Int? }
 
-pub fn Census.new() -> Census { Census { folders: Map() } }
+// A worker leaves out its suite, or the suite could keep offering it a sandbox that it finds held.
+pub fn Census.new(left_out: Int? = none) -> Census { Census { folders: Map(), left_out } }
 
 // Returns the ids of the processes that are working in a sandbox, leaving out this one and those
 // that this account can't see.
@@ -47,7 +48,7 @@ pub fn Census.working_in(edit self, layout: Layout, number: Int) -> List<Int> {
 fn Census.add_newcomers(edit self) -> Bool {
   listed = ids_in("/proc") catch io.Error { reason: :missing, .. } { return false }
   own_pid = Process.pid()
-  newcomers = listed.filter(pid => pid != own_pid and not @folders.has(pid))
+  newcomers = listed.filter(pid => pid != own_pid and @left_out != pid and not @folders.has(pid))
   for pid in newcomers { @folders[pid] = working_folder(pid) }
   not newcomers.is_empty()
 }

@@ -12,7 +12,11 @@ import ./processes { Interrupted }
 import ./record { Record }
 import ./sandbox { Attempt, Sandbox }
 
-pub type Pool { pub readonly layout: Layout, pub readonly config: Config }
+pub type Pool {
+  pub readonly layout: Layout,
+  pub readonly config: Config,
+  suite_pid: Int?,  // the process that this one is a worker for
+}
 
 pub fn Pool.open(top: Path) -> Pool {
   file = Layout { top }.config()
@@ -20,37 +24,59 @@ pub fn Pool.open(top: Path) -> Pool {
     fail BadFile { file: file.display(), cause }
   }
 
-  Pool.of(top, declared)
+  Pool.of(top, declared, suite_pid: none)
 }
 
 // For a pool whose pool.json has been read already.
-pub fn Pool.of(top: Path, declared: Config) -> Pool {
+pub fn Pool.of(top: Path, declared: Config, suite_pid: Int?) -> Pool {
   layout = Layout { top }
   io.make_folders(layout.state())
-  Pool { layout, config: declared }
+  Pool { layout, config: declared, suite_pid }
 }
 
-pub data Sighting { number: Int, is_free: Bool, record: Record }
+pub data Sighting {
+  number: Int,
+  is_free: Bool,
+  record: Record,
+  is_trusted: Bool = false,  // whether it's free and needs no verifying
+  holders: List<Int> = [],   // the processes that are working in it, if its borrower has died
+}
 
 // Says what each sandbox is doing right now.
-pub fn Pool.look(self) -> List<Sighting> {
-  _survey = io.lock(@layout.survey_lock())
-  var seen = List<Sighting>(), census = Census.new()
+pub fn Pool.look(self, patience: Duration = forever) -> List<Sighting> {
+  _survey = @lock_survey(patience)
+  var seen = List<Sighting>(), census = Census.new(@suite_pid)
   for number in 1..=@config.sandboxes {
     seen.push(match Sandbox.try_lock(@layout, number, edit census) {
-      :free(free) => Sighting { number, is_free: true, record: free.record }
-      :busy(_) => Sighting { number, is_free: false, record: record.read(@layout.record(number)) }
+      :free(free) => Sighting {
+        number,
+        is_free: true,
+        record: free.record,
+        is_trusted: free.is_trusted,
+      }
+      :busy(holders) => Sighting {
+        number,
+        is_free: false,
+        record: record.read(@layout.record(number)),
+        holders,
+      }
     })
   }
 
   seen
 }
 
+fn Pool.lock_survey(self, patience: Duration) -> io.Lock {
+  io.lock(@layout.survey_lock(), patience) catch io.Error { reason: :busy, .. } {
+    fail NoSandbox.held_up
+  }
+}
+
 // The system can't wait for whichever of several locks comes first, so a run has to poll.
 pub const poll_interval = 100ms
 
 // Even a run that won't wait for a sandbox has to let other runs finish their surveys.
-const survey_patience = 5s
+pub const survey_patience = 5s
 
 pub type NoSandbox = all_busy | held_up | all_unusable
 
@@ -127,10 +153,14 @@ fn announce(holders: Holders, edit announced: Set<Int>) {
   for number, pids in holders {
     if announced.has(number) { continue }
     announced.add(number)
-    noun = if pids.size == 1 { "process" } else { "processes" }
-    ids = pids.map(pid => "{pid}").join(", ")
-    Log.line("sandpool: sandbox {number} is held by {noun} {system.unquoted_line(ids)}")
+    Log.line("sandpool: {describe_hold(number, pids)}")
   }
+}
+
+pub fn describe_hold(number: Int, pids: [Int]) -> LogLine {
+  noun = if pids.size == 1 { "process" } else { "processes" }
+  ids = pids.map(pid => "{pid}").join(", ")
+  "sandbox {number} is held by {noun} {system.unquoted_line(ids)}"
 }
 
 fn what_is_left(wait: Duration, started: MonotonicTime) -> Duration {
@@ -154,7 +184,7 @@ pub fn Pool.verify(self, number: Int) -> Damage? {
 
 fn Pool.try_lock(self, number: Int) -> Attempt {
   _survey = io.lock(@layout.survey_lock())
-  var census = Census.new()
+  var census = Census.new(@suite_pid)
   Sandbox.try_lock(@layout, number, edit census)
 }
 
@@ -195,11 +225,8 @@ fn Pool.lock_cheapest(
   }
 
   // Nobody tries a sandbox without the survey's lock, so nobody sees the best so far as busy.
-  _survey = io.lock(@layout.survey_lock(), patience) catch io.Error { reason: :busy, .. } {
-    fail NoSandbox.held_up
-  }
-
-  var best: Candidate? = none, census = Census.new()
+  _survey = @lock_survey(patience)
+  var best: Candidate? = none, census = Census.new(@suite_pid)
   for number in 1..=@config.sandboxes {
     invariant if best is some(leader) { leader.offer.seconds == @cost(leader.sandbox, wanted) }
     invariant every Sandbox.try_lock(_, _, _) returned tried {

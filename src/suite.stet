@@ -3,6 +3,7 @@ import io
 import json
 import system
 import tasks
+import unix
 import ./board { Change, Stage }
 import ./config { BadFile, Region }
 import ./crew { Crew }
@@ -10,7 +11,7 @@ import ./listing { Listed }
 import ./logs { Logs }
 import ./order { Waiting }
 import ./plan { Loaded }
-import ./pool { Pool }
+import ./pool { NoSandbox, Pool, Sighting }
 import ./results { Result }
 import ./worker { Job }
 
@@ -32,6 +33,9 @@ type Suite {
   stages: List<Stage>,  // one for each sample
   logs: Logs,
   crew: Crew,
+  unusable: Set<Int> = Set(),   // the sandboxes that a sample has failed to repair
+  announced: Set<Int> = Set(),  // those that have been said to be held
+  was_held_up: Bool = false,
 }
 
 // Returns the exit code.
@@ -73,6 +77,7 @@ fn Suite.play(edit self) {
         @note(news.at, "the sandpool that was running it was killed by signal {number}")
       }
 
+      if news.change is :heard(:passed_over(number)) { @unusable.add(number) }
       @advance(news.at, news.change)
     }
   }
@@ -92,19 +97,49 @@ fn Suite.start_next(edit self) {
 }
 
 // Returns each set of regions that a free sandbox has. No sandbox stays locked.
-fn Suite.survey(self) -> List<List<Loaded>> {
+fn Suite.survey(edit self) -> List<List<Loaded>> {
+  sightings = look_quietly(@pool) catch NoSandbox(e) {
+    if not @was_held_up { @note_for_waiting("{e}") }
+    @was_held_up = true
+    return []
+  }
+
+  // With none left to wait for, each sample has to fail as a run would.
+  if @unusable.size == @pool.config.sandboxes { @unusable = Set() }
+
   var free = List<List<Loaded>>()
-  for seen in @pool.look() {
-    if seen.is_free { free.push_unique(seen.record.regions) }
+  for seen in sightings {
+    if seen.is_trusted { _ = @unusable.swap_remove(seen.number) }
+    if seen.is_free and not @unusable.has(seen.number) { free.push_unique(seen.record.regions) }
+  }
+
+  for seen in sightings {
+    if free.is_empty() and not seen.holders.is_empty() and @announced.add(seen.number) {
+      @note_for_waiting(pool.describe_hold(seen.number, seen.holders))
+    }
   }
 
   free
+}
+
+// A warning about a damaged record belongs in a sample's log, and its worker will give it there.
+fn look_quietly(opened: Pool) -> List<Sighting> {
+  with Log = Silence {} { opened.look(pool.survey_patience) }
+}
+
+type Silence {}
+
+Silence is Log {
+  fn line(self, _line: LogLine) {}
+  fn record(self, _record: system.LogRecord) {}
+  fn is_enabled(self, _level: system.LogLevel) -> Bool { false }
 }
 
 fn Suite.start(edit self, at: Size) {
   sample = @samples[at].listed
   job = Job {
     config: @pool.config,
+    suite_pid: Process.pid(),
     suite_folder: @full_folder,
     sample,
     usual_limit: @request.usual_limit,
@@ -123,6 +158,12 @@ fn Suite.give_up(edit self, at: Size, reason: LogLine) {
 
 fn Suite.note(edit self, at: Size, message: LogLine) {
   @logs.add(@samples[at].listed.name, message)
+}
+
+fn Suite.note_for_waiting(edit self, message: LogLine) {
+  for at in 0..@stages.size {
+    if @stages[at] is :waiting { @note(at, message) }
+  }
 }
 
 fn Suite.advance(edit self, at: Size, change: Change) {

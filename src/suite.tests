@@ -1,5 +1,7 @@
 // These tests run whole suites on a simulated machine.
-import server/scenarios { CommandResult, read_file, run_command, start_command, wait, write_file }
+import server/scenarios {
+  CommandResult, main_host, read_file, run_command, start_command, wait, write_file,
+}
 import ./main
 import ./world { loads, pool_json, pristine }
 
@@ -161,5 +163,82 @@ test "a sample whose log can't be written is an error, and the others go on" wit
     result = run_command("suite suite.json")
     expect result.stdout == "a: error\nb: pass\n1 of 2 passed\n" and started() == "b"
     expect result.stderr.starts_with("sandpool: can't write the log of a: ")
+  })
+}
+
+const verifying_first = "sandpool: verifying sandbox 1, which wasn't left clean\n"
+
+test "a held sandbox is waited for and then verified, and only the logs say so" with scenarios {
+  with_sandboxes(1, () => {
+    doomed = start_command("run --name doomed -r alps sample write=alps/index sleep=3600")
+    wait(10s)
+    doomed.signal(:kill)
+    world.enter(9000, "pool/sandboxes/1")
+    write_suite([sample("a"), sample("b", "alps", "show")])
+    suite = start_command("suite suite.json")
+    wait(10s)
+    held = "sandpool: sandbox 1 is held by process 9000\n"
+    expect started() == "" and log_of("a") == held and log_of("b") == held
+
+    world.end_process(9000)
+    expect suite.wait_for_exit(1m) == 0 and suite.stderr() == "b: pass\na: pass\n"
+    expect log_of("a") == held and log_of("b") == "{held}{verifying_first}{pristine(["alps"])}"
+  })
+}
+
+test "so do they of a damaged record, or of a sandpool that holds up the pool" with scenarios {
+  with_sandboxes(1, () => {
+    write_file("pool/state/1.json", "\{")
+    _ = start_command("where hold=pool/state/survey.lock", program: "sample")
+    wait(1s)
+    write_suite([sample("a")])
+    expect run_command("suite suite.json").stderr == "a: pass\n"
+    [held_up, damaged, _] = (log_of("a") else "").lines() else panic("it has three lines")
+    expect held_up == "sandpool: another sandpool is holding up the pool"
+    expect damaged.contains("is damaged")
+  })
+}
+
+fn mount_in(number: Int) {
+  write_file("pool/sandboxes/{number}/remote/thesis", "years of work")
+  main_host().edit_disk(disk => disk.mount("pool/sandboxes/{number}/remote"))
+}
+
+test "a sandbox that can't be repaired stops deciding the order" with scenarios {
+  with_sandboxes(2, () => {
+    mount_in(1)
+    write_suite([
+      sample("a", "oslo", "sleep=9"),
+      sample("b", "rome", "sleep=9"),
+      sample("c", "alps oslo", "sleep=9"),
+    ])
+
+    expect run_command("suite suite.json").exit_code == 0 and started() == "a c b"
+
+    // b tried it once and was turned away, and again when it was the cheaper of two.
+    expect (log_of("b") else "").count("passing over sandbox 1") == 2
+  })
+}
+
+test "if no sandbox can be repaired, or no record read, every sample is an error" with scenarios {
+  is_mounted = each(false, true)
+  with_sandboxes(2, () => {
+    for number in 1..=2 {
+      if is_mounted {
+        mount_in(number)
+      } else {
+        write_file("pool/state/{number}.json/in the way", "")
+      }
+    }
+
+    write_suite([sample("a"), sample("b")])
+    expect run_command("suite suite.json") == CommandResult {
+      exit_code: 1,
+      stdout: "a: error\nb: error\n0 of 2 passed\n",
+      stderr: "a: error\nb: error\n",
+    }
+
+    reason = if is_mounted { "no sandbox could be repaired" } else { "1.json" }
+    expect ["a", "b"].all(name => (log_of(name) else "").contains(reason))
   })
 }

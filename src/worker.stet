@@ -23,7 +23,13 @@ pub const argument = "suite-worker"
 
 pub fn is_this_process() -> Bool { Env.args() is [only] and "{only}" == argument }
 
-pub data Job { config: Config, suite_folder: Text, sample: Listed, usual_limit: time.Milliseconds }
+pub data Job {
+  config: Config,
+  suite_pid: Int,
+  suite_folder: Text,
+  sample: Listed,
+  usual_limit: time.Milliseconds,
+}
 
 pub Job is Json
 
@@ -33,7 +39,7 @@ pub fn work(top: Path) -> u8 {
   if not suite.next_line(edit lines) { fail Interrupted {} }
 
   job = json.decode<Job>(lines.line())
-  last_notice = attempt(Pool.of(top, job.config), job.request(), suite)
+  last_notice = attempt(Pool.of(top, job.config, job.suite_pid), job.request(), suite)
   as_cleanup(() => tell(suite, last_notice))
   0
 }
