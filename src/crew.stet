@@ -45,6 +45,11 @@ pub fn Crew.start(edit self, at: Size, job: Job, top: Path, log: Path) {
   _ = @sockets.send(at, "{json.encode(job)}\n")
 }
 
+// Each worker then stops its sample as a run does.
+pub fn Crew.tell_to_stop(self) {
+  for _, member in @members { _ = Exec.signal(member.child, :term, false) }
+}
+
 // `signal` is the one that killed the worker, if it's gone.
 pub data News { at: Size, change: Change, signal: Int? = none }
 

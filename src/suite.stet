@@ -12,6 +12,7 @@ import ./logs { Logs }
 import ./order { Waiting }
 import ./plan { Loaded }
 import ./pool { NoSandbox, Pool, Sighting }
+import ./processes
 import ./results { Result }
 import ./worker { Job }
 
@@ -22,6 +23,9 @@ pub data Request {
   jobs: Int,
   usual_limit: Duration,
 }
+
+// It's enough for a stubborn sample to be killed, and leaves time to print the results.
+const time_for_workers = processes.grace + 2s
 
 data Entrant { listed: Listed, wanted: List<Region> }
 
@@ -42,10 +46,11 @@ type Suite {
 pub fn run(pool: Pool, request: Request) -> u8 {
   var suite = Suite.prepare(pool, request)
   suite.play()
+  if tasks.is_canceled() { suite.stop() }
 
   given = suite.stages.map(stage => stage.result())
   names = suite.samples.map(sample => Text(sample.listed.name))
-  io.write_stdout(results.format(names, given))
+  tasks.uncanceled(forever, () => io.write_stdout(results.format(names, given)))
   if results.count_passed(given) == given.size { 0 } else { 1 }
 }
 
@@ -73,6 +78,8 @@ fn Suite.play(edit self) {
     if tasks.is_canceled() { break }
     if board.has_room(@stages, @request.jobs) { @start_next() }
     for news in @crew.wait(pool.poll_interval) {
+      // The signal may have reached the worker too.
+      if news.change is :worker_gone and tasks.is_canceled() { continue }
       if news.signal is some(number) and @stages[news.at] is :borrowing | :running {
         @note(news.at, "the sandpool that was running it was killed by signal {number}")
       }
@@ -81,6 +88,18 @@ fn Suite.play(edit self) {
       @advance(news.at, news.change)
     }
   }
+}
+
+// A worker that goes without giving a result leaves its sample unfinished.
+fn Suite.stop(edit self) {
+  @crew.tell_to_stop()
+  tasks.uncanceled(time_for_workers, () => {
+    while not @crew.is_empty() and not tasks.is_canceled() {
+      for news in @crew.wait(forever) {
+        if news.change is :heard(_) { @advance(news.at, news.change) }
+      }
+    }
+  })
 }
 
 fn Suite.start_next(edit self) {
@@ -92,6 +111,9 @@ fn Suite.start_next(edit self) {
   first = waiting.first() else return
   free = @survey() catch e { return @give_up(first.at, "{e}") }
   chosen = order.next(waiting, free, @pool.config.regions) else return
+
+  // A signal only arrives at a wait, and the survey may have had none.
+  if not tasks.yield_now() { return }
   @start(chosen.at) catch e { return @give_up(chosen.at, "{e}") }
   @advance(chosen.at, :chosen)
 }

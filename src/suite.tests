@@ -1,4 +1,5 @@
 // These tests run whole suites on a simulated machine.
+import unix { SignalKind }
 import server/scenarios {
   CommandResult, main_host, read_file, run_command, start_command, wait, write_file,
 }
@@ -240,5 +241,56 @@ test "if no sandbox can be repaired, or no record read, every sample is an error
 
     reason = if is_mounted { "no sandbox could be repaired" } else { "1.json" }
     expect ["a", "b"].all(name => (log_of(name) else "").contains(reason))
+  })
+}
+
+test "a signal stops the running samples, and the results are still printed" with scenarios {
+  (signal, code) = each(
+    (SignalKind.int, 130),
+    (SignalKind.term, 143),
+    (SignalKind.hup, 129),
+    (SignalKind.quit, 131),
+  )
+  with_sandboxes(2, () => {
+    write_suite([
+      sample("quick"),
+      sample("slow", "", "write=out sleep=3600"),
+      sample("slower", "", "sleep=7200"),
+      sample("last"),
+    ])
+
+    suite = start_command("suite suite.json")
+    wait(10s)
+    suite.signal(signal)
+    expect suite.wait_for_exit(1s) == code and suite.stderr() == "quick: pass\n"
+    expect suite.stdout()
+      == "quick: pass\nslow: unfinished\nslower: unfinished\nlast: unfinished\n1 of 4 passed\n"
+    expect started() == "quick slow slower"
+    expect run_command("status").stdout.count("abandoned by slow") == 2
+  })
+}
+
+test "it ends a wait or a load too, and a sample that's being repaired has its result"
+    with scenarios {
+  (after, result) = each((5s, "unfinished"), (9s, "unfinished"), (13s, "pass, mess"))
+  with_sandboxes(1, () => {
+    _ = start_command("run sample sleep=9")
+    wait(1s)
+    write_suite([sample("a", "alps", "sleep=2 remove=alps/index")])
+    suite = start_command("suite suite.json")
+    wait(after)
+    suite.signal(:term)
+    expect suite.wait_for_exit(1s) == 143 and suite.stdout().lines()[0] == "a: {result}"
+  })
+}
+
+test "killing a suite kills its samples" with scenarios {
+  with_sandboxes(2, () => {
+    write_suite(["a", "b", "c"].map(name => sample(name, "", "sleep=20 trace=late")))
+    suite = start_command("suite suite.json")
+    wait(10s)
+    suite.signal(:kill)
+    wait(1m)
+    expect started() == "a b" and run_command("status").stdout.count("abandoned") == 2
   })
 }
