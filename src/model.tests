@@ -1,6 +1,7 @@
 // Plays drawn days in a pool's life on the real program and on a plain model of SPEC.md and
 // NOTES.md, which shares no code with it.
-import server/scenarios { HostProcess, run_command, start_command, wait, write_file }
+import json
+import server/scenarios { HostProcess, read_file, run_command, start_command, wait, write_file }
 import ./main
 import ./world { loads, pristine }
 
@@ -49,6 +50,7 @@ data Guest {
   preparation: Int,
   process: HostProcess,
   cue: Text,  // the file that its sample waits for
+  is_of_suite: Bool = false,
 }
 
 // A run whose sandbox has been verified, which puts it in the report.
@@ -102,6 +104,12 @@ fn Model.write_config(self) {
   })
 
   write_file("pool/pool.json", "\{\"sandboxes\": {@size}, \"regions\": [{regions.join(",")}]}")
+}
+
+fn Model.with_prices(prices: [Prices; 3]) -> Model {
+  model = Model { declared: Place.all.map(place => Declared { place, prices: prices[Int(place)] }) }
+  model.write_config()
+  model
 }
 
 fn Room.lacks(self, wanted: [Declared]) -> List<Declared> {
@@ -168,15 +176,32 @@ fn Model.choose(edit self, wanted: [Declared]) -> Int? {
   }
 }
 
+fn sample_command(visit: Visit, wanted: [Declared], cue: Str) -> Text {
+  steps = Harm.all.flat_map(harm => visit.paths(wanted, harm).map(path => "{harm.verb}={path}"))
+  "sample where show {steps.join(" ")} await=/here/{cue}"
+}
+
 fn command_line(visit: Visit, wanted: [Declared], cue: Str) -> Text {
   options = wanted.map(region => "-r {region.place.name}")
-  steps = Harm.all.flat_map(harm => visit.paths(wanted, harm).map(path => "{harm.verb}={path}"))
-  "run --name {visit.name.name} --wait 1s {options.join(" ")} "
-    + "sample where show {steps.join(" ")} await=/here/{cue}"
+  "run --name {visit.name.name} --wait 1s {options.join(" ")} {sample_command(visit, wanted, cue)}"
+}
+
+fn Model.wanted_by(self, visit: Visit) -> List<Declared> {
+  @declared.filter(region => region.is_listed and visit.needs[Int(region.place)])
+}
+
+// What a sample prints if it has this room to itself.
+fn view(at: Int, wanted: [Declared]) -> Text {
+  "/here/pool/sandboxes/{at + 1}\n{pristine(wanted.map(region => region.place.name))}"
+}
+
+fn Model.admit(edit self, at: Int, guest: Guest) {
+  for region in @rooms[at].lacks(guest.wanted) { @loads.push(region.place.name) }
+  @rooms[at] = Room { held: guest.wanted.map(region => region.held()), guest, is_busy: true }
 }
 
 fn Model.start(edit self, visit: Visit) {
-  wanted = @declared.filter(region => region.is_listed and visit.needs[Int(region.place)])
+  wanted = @wanted_by(visit)
   @started += 1
   cue = "cue{@started}"
   process = start_command(command_line(visit, wanted, cue))
@@ -187,12 +212,8 @@ fn Model.start(edit self, visit: Visit) {
     return
   }
 
-  listing = pristine(wanted.map(region => region.place.name))
-  expect process.stdout() == "/here/pool/sandboxes/{at + 1}\n{listing}"
-
-  for region in @rooms[at].lacks(wanted) { @loads.push(region.place.name) }
-  guest = Guest { visit, wanted, preparation: @cost(@rooms[at], wanted), process, cue }
-  @rooms[at] = Room { held: wanted.map(region => region.held()), guest, is_busy: true }
+  expect process.stdout() == view(at, wanted)
+  @admit(at, Guest { visit, wanted, preparation: @cost(@rooms[at], wanted), process, cue })
   match visit.fate {
     :returns => @finish(at)
     :stays => {}
@@ -210,7 +231,7 @@ fn Model.start(edit self, visit: Visit) {
 fn Model.finish(edit self, at: Int) {
   Room { guest: some(guest), is_busy: true, .. } = copy @rooms[at] else return
   write_file(guest.cue, "")
-  expect guest.process.wait_for_exit(1m) == 0
+  if guest.is_of_suite { wait(20s) } else { expect guest.process.wait_for_exit(1m) == 0 }
 
   @verify(at)
   @rooms[at].is_busy = false
@@ -304,11 +325,7 @@ fn Model.check_report(self) {
 test "the pool does as a plain model does" (prices: [Prices; 3], turns: [Turn; 10]) with scenarios {
   set_time_limit(600s)
   world.with_pool(main.main, () => {
-    var model = Model {
-      declared: Place.all.map(place => Declared { place, prices: prices[Int(place)] }),
-    }
-
-    model.write_config()
+    var model = Model.with_prices(prices)
     for turn in turns {
       if turn.event is some(event) { model.apply(event) }
       model.start(turn.visit)
@@ -321,6 +338,107 @@ test "the pool does as a plain model does" (prices: [Prices; 3], turns: [Turn; 1
     model.apply(:move_shell(none))
     model.apply(:resize(:third))
     model.apply(:verify)
+    model.check_report()
+  })
+}
+
+// A suite that's under way. Its samples wait for their cues, so their fates aren't used.
+data Night { process: HostProcess, jobs: Int, waiting: List<Visit> }
+
+fn Model.begin_suite(self, visits: [Visit], jobs: Int) -> Night {
+  samples = visits.map(visit => {
+    wanted = @wanted_by(visit)
+    command = sample_command(visit, wanted, visit.name.name).words().map(word => copy word)
+    regions = wanted.map(region => copy region.place.name)
+    "\{\"name\": \"{visit.name.name}\", \"command\": {json.encode(command)}, "
+      + "\"regions\": {json.encode(regions)}}"
+  })
+
+  write_file("suite.json", "\{\"samples\": [{samples.join(",")}]}")
+  Night { process: start_command("suite --jobs {jobs} suite.json"), jobs, waiting: visits }
+}
+
+// The position of the waiting sample that saves most, if a room is free.
+fn Model.next_sample(self, waiting: [Visit]) -> Int? {
+  var ranks = List<(Int, Int, Int)>()
+  for position, visit in waiting {
+    wanted = @wanted_by(visit)
+    var costs = List<Int>()
+    for at in 0..@size {
+      if @is_free(at) { costs.push(@cost(@rooms[at], wanted)) }
+    }
+
+    cost = try costs.min()
+    ranks.push((cost - load_seconds(wanted), cost, position))
+  }
+
+  (try ranks.min()).2
+}
+
+// The lines of a sample's log that the sample itself printed.
+fn output_of(visit: Visit) -> Text {
+  lines = (read_file("logs/{visit.name.name}.log") else "").lines()
+  lines.filter(line => not line.starts_with("sandpool: ")).map(line => "{line}\n").join("")
+}
+
+// Checks that the suite starts just the samples that it can, each in the right room.
+fn Model.catch_up(edit self, edit night: Night) {
+  wait(8s)
+  while @rooms.count(room => room.is_busy and room.guest?.is_of_suite == true) < night.jobs {
+    visit = night.waiting.remove(@next_sample(night.waiting) else break)
+    wanted = @wanted_by(visit)
+    at = @choose(wanted) else panic("a room is free")
+    expect output_of(visit) == view(at, wanted)
+    @admit(at, Guest {
+      visit,
+      wanted,
+      preparation: @cost(@rooms[at], wanted),
+      process: night.process,
+      cue: visit.name.name,
+      is_of_suite: true,
+    })
+  }
+
+  expect night.waiting.all(visit => output_of(visit) == "")
+}
+
+test "so does a suite, beside other runs" (
+  prices: [Prices; 3],
+  turns: [Turn; 3],
+  drawn: [Visit; 3],
+  jobs: Slot,
+  leaving: [Slot; 2],
+) with scenarios {
+  set_time_limit(600s)
+  world.with_pool(main.main, () => {
+    var model = Model.with_prices(prices)
+    for turn in turns {
+      if turn.event is some(event) { model.apply(event) }
+      model.start(turn.visit)
+    }
+
+    visits = Name.all.map(name => Visit { ..drawn[Int(name)], name })
+    var night = model.begin_suite(visits, Int(jobs) + 1)
+    model.catch_up(edit night)
+
+    // These let every sample through, even if only the first room is in use.
+    var events = leaving.map(slot => Event.finish(slot))
+    events.extend([:move_shell(none), :end_child(:first)])
+    for _ in 0..=visits.size { events.extend(Slot.all.map(slot => Event.finish(slot))) }
+    for event in events {
+      if event is :finish(slot) and not model.rooms[Int(slot)].is_busy { continue }
+      model.apply(event)
+      model.catch_up(edit night)
+    }
+
+    results = visits.map(visit => {
+      is_messy = Harm.all.any(harm => not visit.paths(model.wanted_by(visit), harm).is_empty())
+      "{visit.name.name}: pass{if is_messy { ", mess" } else { "" }}\n"
+    })
+
+    expect night.process.exit_code() == 0
+    expect night.process.stdout() == "{results.join("")}3 of 3 passed\n"
+    expect loads().words().list().sorted().join(" ") == model.loads.sorted().join(" ")
     model.check_report()
   })
 }
