@@ -1,4 +1,5 @@
 // These tests run whole suites on a simulated machine.
+import sim
 import unix { SignalKind }
 import server/scenarios {
   CommandResult, main_host, read_file, run_command, start_command, wait, write_file,
@@ -292,5 +293,62 @@ test "killing a suite kills its samples" with scenarios {
     suite.signal(:kill)
     wait(1m)
     expect started() == "a b" and run_command("status").stdout.count("abandoned") == 2
+  })
+}
+
+test "two suites and a run share a sandbox, and each sample runs once" with scenarios {
+  set_time_limit(300s)
+  with_sandboxes(1, () => {
+    for pair in ["ab", "cd"] {
+      samples = pair.chars.map(name => sample("{name}", "", "write={name} sleep=1 show"))
+      write_suite(samples, "{pair}.json")
+    }
+
+    commands: [Str] = ["suite ab.json", "suite cd.json", "run sample write=e sleep=1 show"]
+    ended = simulate(only: [], () => tasks.map_index(3, at => run_command(commands[at])))
+    expect ended[0].stdout == "a: pass, mess\nb: pass, mess\n2 of 2 passed\n"
+    expect ended[1].stdout == "c: pass, mess\nd: pass, mess\n2 of 2 passed\n"
+    expect ended[2].stdout == "e junk\n"
+    expect words(started()).sorted() == ["a", "b", "c", "d"]
+    for name in ["a", "b", "c", "d"] {
+      expect (log_of(name) else "").lines().filter(line => line.ends_with("junk"))
+        == ["{name} junk"]
+    }
+  })
+}
+
+test "a sample that loses its sandbox to a run goes back to waiting" with scenarios {
+  operation = each(1..=40)
+  with_sandboxes(1, () => {
+    write_suite([sample("north", "oslo"), sample("south", "rome")])
+    (result, _) = sim.pause_at_file_operation(
+      operation,
+      20s,
+      () => run_command("suite suite.json"),
+      _ => start_command("run -r rome sample trace=rival sleep=60"),
+    )
+
+    expect result.stdout == "north: pass\nsouth: pass\n2 of 2 passed\n"
+
+    // If the run gets in first, it leaves rome loaded, and south saves more.
+    expect started() is "rival south north" | "north rival south" | "north south rival"
+      | "north south"
+  })
+}
+
+test "whatever fails, no sample runs twice, or passes unless it ran to its end" with scenarios {
+  set_time_limit(300s)
+  with_sandboxes(2, () => {
+    write_suite([sample("good", "", "sleep=1 trace=done"), sample("bad", "", "exit=3")])
+    result = simulate(except: [:power_loss], () => run_command("suite suite.json"))
+    trace = words(started())
+    expect ["good", "bad"].all(name => trace.count(word => word == name) <= 1)
+    expect result.exit_code != 0 and not result.stderr.contains("bad: pass")
+    if result.stderr.contains("good: pass") { expect trace.has("done") }
+    if result.exit_code == 1 {
+      expect result.stdout.lines().map(line => line.cut(':').0)[..2] == ["good", "bad"]
+    }
+
+    expect run_command("run --wait 1m sample show").stdout == ""
   })
 }
