@@ -68,6 +68,8 @@ pub fn run(launch: Launch, lock_path: Path) -> Ending {
     after watch returned _ { io.lock(lock_path) returned _ }
   }
 
+  claim if succeeds { watch(launch: launch) returned result }
+
   if Exec.adopt_orphans() is :failed(reason) { fail reason }
 
   // A shell may have given this process children of its own, as with `> >(tee log)`.

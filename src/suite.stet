@@ -114,8 +114,7 @@ fn Suite.start_next(edit self) {
 
   // A signal only arrives at a wait, and the survey may have had none.
   if not tasks.yield_now() { return }
-  @start(chosen.at) catch e { return @give_up(chosen.at, "{e}") }
-  @advance(chosen.at, :chosen)
+  @start(chosen.at) catch e { @give_up(chosen.at, "{e}") }
 }
 
 // Returns each set of regions that a free sandbox has. No sandbox stays locked.
@@ -158,6 +157,10 @@ Silence is Log {
 }
 
 fn Suite.start(edit self, at: Size) {
+  // Only a sample that's waiting gets a worker, and it's then no longer waiting.
+  proved require at < @stages.size and @stages[at] is :waiting
+  claim if succeeds { @stages[at] is :borrowing }
+
   sample = @samples[at].listed
   job = Job {
     config: @pool.config,
@@ -168,6 +171,7 @@ fn Suite.start(edit self, at: Size) {
   }
 
   @crew.start(at, job, @pool.layout.top, @logs.file_for(sample.name))
+  @advance(at, :chosen)
 }
 
 // For a sample that's waiting, and can't be given a worker.
@@ -189,6 +193,13 @@ fn Suite.note_for_waiting(edit self, message: LogLine) {
 }
 
 fn Suite.advance(edit self, at: Size, change: Change) {
+  // One sample's news changes no other's result.
+  claim @stages.size == (old @stages).size
+  claim every other in 0..@stages.size {
+    @stages[other]
+      == if other == at { (old @stages)[at].after(change) } else { (old @stages)[other] }
+  }
+
   had_result = @stages[at] is :finished(_)
   @stages[at] = @stages[at].after(change)
   if @stages[at] is :finished(result) and not had_result {
