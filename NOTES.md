@@ -42,7 +42,7 @@ The spec is a short brief. These are the readings that the program follows.
 - After any loading, the whole sandbox is verified. Strays are removed with a warning. If another region is found damaged, it's dropped, and the load counts as failed.
 - A loader prints to standard error. Its leftover processes are waited for, whatever `--linger` says.
 - SIGINT, SIGTERM, SIGHUP or SIGQUIT sends the sample SIGTERM, and SIGKILL 3 seconds later. Killing sandpool kills the sample's processes. Either way the sandbox is abandoned, and the run is in the report once it has been verified.
-- Any sandbox that wasn't left clean can be held by a process that's working in it, even if it was a repair or `verify` that didn't finish. A sandpool leaves only its own process out, so another sandpool counts.
+- Any sandbox that wasn't left clean can be held by a process that's working in it, even if it was a repair or `verify` that didn't finish. A sandpool leaves out only its own process, and its suite's if it's a worker, so another sandpool counts.
 - A run that finds nothing free has one line for each held sandbox, with the processes that were working there when it first found any.
 - Linux can't name a working folder whose path is over 4,095 bytes. Such a process holds each dead borrower's sandbox that has a folder so deep, or one that can't be read.
 - A process that `--linger` can't kill, as under sudo, is waited for.
@@ -55,8 +55,9 @@ The spec is a short brief. These are the readings that the program follows.
 - A suite goes by pool.json as it was when the suite began.
 - `timeout_seconds` needn't be whole. A sample has timed out unless its processes were seen to be gone within its limit.
 - A suite's sample counts toward `--jobs` from when it's chosen until its sandbox has been repaired, and its result is given then. The next isn't chosen until this one has its sandbox.
-- A suite stops counting a sandbox as free once a sample has failed to repair it, until it's seen clean. If none can be repaired, each sample tries them all and gets `error`.
+- A suite stops counting a sandbox as free once a sample has failed to repair it, until it's seen free and clean. If none can be repaired, each sample tries them all and gets `error`.
+- A suite waits however long another sandpool holds up the pool, and says so once in the waiting samples' logs.
 - A sample that loses the last free sandbox to another run goes back to waiting.
 - A log is replaced when its sample is chosen, or when there's first something to say in it. So a suite that's stopped may leave the earlier logs of samples that it never reached.
-- A sample whose log can't be written gets `error`, and the reason goes to standard error. So does one whose own sandpool process is stopped or killed, with the reason in its log.
+- A sample whose log can't be opened gets `error`, with the reason on standard error. One whose worker is killed, or stopped while the suite isn't, gets `error` too, with the reason in its log.
 - A sample that ended before its suite was stopped has a result if its sandbox had been inspected, even if the repair was cut short. `unfinished` is only printed at the end.
