@@ -68,6 +68,7 @@ pub fn run(launch: Launch, lock_path: Path) -> Ending {
     after watch returned _ { io.lock(lock_path) returned _ }
   }
 
+  claim exec.start.calls.size <= 1
   claim if succeeds { watch(launch: launch) returned result }
 
   if Exec.adopt_orphans() is :failed(reason) { fail reason }

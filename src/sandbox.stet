@@ -370,6 +370,8 @@ pub fn Sandbox.lend(edit self, run: Run, sample: Sample) -> Ending {
       and lock == (old @layout).processes_lock(old @number)
   }
 
+  // It runs just once, under its limit, and the ending is its own.
+  claim processes.run.calls.size <= 1
   claim before processes.run(launch, _) { launch.limit == sample.limit }
   claim if succeeds { last processes.run returned result }
 

@@ -34,6 +34,8 @@ pub data Job {
 pub Job is Json
 
 pub fn work(top: Path) -> u8 {
+  claim attempt.calls.size <= 1
+
   suite = processes.socket_to_parent()
   var lines = streams.LineReader.new(system.no_limit)
   if not suite.next_line(edit lines) { fail Interrupted {} }
