@@ -3,8 +3,9 @@
 ## Open questions about the spec
 The spec is a short brief. These are the readings that the program follows.
 
-- **Does a suite choose its sample again once an abandoned sandbox has been verified?** No. The sandbox counts by its record when the sample is chosen. That sample then gets its sandbox as any run does, so only the sandbox is chosen again.
-- **Where does a suite say that a sandbox is held, when it has yet to choose a sample?** In the log of every sample that's still waiting, since a run's messages go only to the logs.
+- **Is a loaded file a mess if a sample changes it and keeps it?** No, since it's a kept file. But its region is still reloaded, and that counts against the time saved.
+- **Is a file in `keep` a mess if it couldn't be kept?** Yes, since it isn't a kept file. So is a new folder that's empty, even if it was made for one. If a run is abandoned, all that it left counts, even what had been kept already.
+- **Does an `error` or `unfinished` sample remove its earlier kept files?** No. Nothing in NAME.kept is touched until the sample's processes have ended, so last night's files may still be there.
 - **Who declares a preparation cost, and how is a region loaded?** The pool's owner gives each region a shell command and two costs, for loading it and for removing it. A sandbox's cost for a run is the sum over what differs.
 - **Should a run end while children of its sample live on?** It waits for them, since the sandbox can't be checked before they're gone. It kills them only if asked to, or if the run itself is stopped or killed.
 - **Is an abandoned sandbox free?** Yes, once its borrower's processes are gone. It competes by what it's recorded to hold. If it wins, it's verified, and the choice is made again with what it really holds.
@@ -23,6 +24,8 @@ The spec is a short brief. These are the readings that the program follows.
 10. Each sample of a suite runs at most once and gets exactly one result, its own. It's `pass` only if it ran and exited with 0 in time.
 11. One sample's end, timeout or killing never stops another's processes.
 12. Every rule of the pool holds for a suite's samples as for separate runs, even beside other runs and suites.
+13. A kept file has exactly the bytes that its own sample left.
+14. A sample with no `keep` gets the same result, log and place in the report as if keeping didn't exist.
 
 ## Other rules that a user would notice
 - A pool belongs to one Unix account.
@@ -56,8 +59,14 @@ The spec is a short brief. These are the readings that the program follows.
 - `timeout_seconds` needn't be whole. A sample has timed out unless its processes were seen to be gone within its limit.
 - A suite's sample counts toward `--jobs` from when it's chosen until its sandbox has been repaired, and its result is given then. The next isn't chosen until this one has its sandbox.
 - A suite stops counting a sandbox as free once a sample has failed to repair it, until it's seen free and clean. If none can be repaired, each sample tries them all and gets `error`.
+- A suite chooses a sample by an abandoned sandbox's record, and doesn't choose again once that has been verified. Only the sandbox is chosen again.
+- A suite that finds nothing free speaks of each held sandbox once, on standard error and in the log of every sample that's waiting.
 - A suite waits however long another sandpool holds up the pool, and says so once in the waiting samples' logs.
 - A sample that loses the last free sandbox to another run goes back to waiting.
 - A log is replaced when its sample is chosen, or when there's first something to say in it. So a suite that's stopped may leave the earlier logs of samples that it never reached.
 - A sample whose log can't be opened gets `error`, with the reason on standard error. One whose worker is killed, or stopped while the suite isn't, gets `error` too, with the reason in its log.
 - A sample that ended before its suite was stopped has a result if its sandbox had been inspected, even if the repair was cut short. `unfinished` is only printed at the end.
+- A `keep` entry may have `.` parts and doubled slashes, which are ignored.
+- Only a regular file is kept, and no symbolic link is followed, in the sandbox or below the logs folder. The copy has the file's permissions, less the umask, and its owner can always read it.
+- Keeping removes nothing but the earlier file at each PATH. So one that's no longer in `keep` stays, and a folder where a file should go, or a file where a folder should, means that it can't be kept.
+- A new folder that holds anything besides kept files counts as one added path, as any new folder does.
