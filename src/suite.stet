@@ -136,7 +136,9 @@ fn Suite.survey(edit self) -> List<List<Loaded>> {
 
   for seen in sightings {
     if free.is_empty() and not seen.holders.is_empty() and @announced.add(seen.number) {
-      @note_for_waiting(pool.describe_hold(seen.number, seen.holders))
+      hold = pool.describe_hold(seen.number, seen.holders)
+      @note_for_waiting(hold)
+      Log.line("sandpool: {hold}")
     }
   }
 

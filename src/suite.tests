@@ -170,7 +170,7 @@ test "a sample whose log can't be written is an error, and the others go on" wit
 
 const verifying_first = "sandpool: verifying sandbox 1, which wasn't left clean\n"
 
-test "a held sandbox is waited for and then verified, and only the logs say so" with scenarios {
+test "a held sandbox is waited for and then verified, and is spoken of once" with scenarios {
   with_sandboxes(1, () => {
     doomed = start_command("run --name doomed -r alps sample write=alps/index sleep=3600")
     wait(10s)
@@ -181,14 +181,16 @@ test "a held sandbox is waited for and then verified, and only the logs say so" 
     wait(10s)
     held = "sandpool: sandbox 1 is held by process 9000\n"
     expect started() == "" and log_of("a") == held and log_of("b") == held
+    expect suite.stderr() == held
 
     world.end_process(9000)
-    expect suite.wait_for_exit(1m) == 0 and suite.stderr() == "b: pass\na: pass\n"
+    expect suite.wait_for_exit(1m) == 0 and suite.stderr() == "{held}b: pass\na: pass\n"
     expect log_of("a") == held and log_of("b") == "{held}{verifying_first}{pristine(["alps"])}"
   })
 }
 
-test "so do they of a damaged record, or of a sandpool that holds up the pool" with scenarios {
+test "only the logs tell of a damaged record, or of a sandpool that holds up the pool"
+    with scenarios {
   with_sandboxes(1, () => {
     write_file("pool/state/1.json", "\{")
     _ = start_command("where hold=pool/state/survey.lock", program: "sample")
