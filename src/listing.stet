@@ -8,11 +8,16 @@ pub type SampleName = Text
 pub type CommandLine = List<Text> where it.size > 0, "can't be empty"
 pub type TimeoutSeconds = F64 where it >= 1.0, "must be at least 1"
 
+// A file's path from the top of a sandbox.
+pub type KeptPath = Text
+  where is_kept_path(it), "can't be empty, start or end with a slash, or have a .. part"
+
 pub data Listed {
   name: SampleName,
   command: CommandLine,
   regions: List<Text> = [],
   timeout_seconds: TimeoutSeconds? = none,
+  keep: List<KeptPath> = [],
 }
 
 data Listing { samples: List<Listed> } where samples.size > 0, "there are no samples"
@@ -29,6 +34,10 @@ RepeatedName is Shown {
 fn is_sample_name(name: Str) -> Bool {
   1 <= name.size <= 100
     and name.bytes.all(byte => byte is 'a'..='z' | 'A'..='Z' | '0'..='9' | '.' | '-' | '_')
+}
+
+fn is_kept_path(path: Str) -> Bool {
+  not (path.is_empty() or path.starts_with("/") or path.ends_with("/") or path.split('/').has(".."))
 }
 
 pub fn parse(source: [u8]) -> List<Listed> {

@@ -6,7 +6,7 @@ fn with_timeout(seconds: Str) -> Listed {
   with_samples(["\{\"name\": \"a\", \"command\": [\"true\"], \"timeout_seconds\": {seconds}}"])[0]
 }
 
-test "regions and a timeout are optional" {
+test "regions, a timeout and files to keep are optional" {
   route = `{"name": "route", "command": ["./route.sh", "oslo"], "regions": ["alps"]}`
   expect with_samples([route, named("a")]) == [
     Listed { name: "route", command: ["./route.sh", "oslo"], regions: ["alps"] },
@@ -49,4 +49,18 @@ test "a sample's own timeout comes before the usual one" {
   expect with_timeout("60.5").limit(5s) == 60.5s
   expect with_timeout("1e30").limit(5s) == forever
   expect with_samples([named("a")])[0].limit(5s) == 5s
+}
+
+fn keeping(path: Str) -> Listed {
+  with_samples(["\{\"name\": \"a\", \"command\": [\"true\"], \"keep\": [{json.quote(path)}]}"])[0]
+}
+
+test "a path to keep isn't empty, and has no slash at either end and no .. part" {
+  for path in ["a", "out/map.png", "a b", "..a/b../...", "./a", "a//b", "."] {
+    expect keeping(path).keep == [path]
+  }
+
+  for path in ["", "/", "/a", "a/", "..", "../a", "a/..", "a/../b", "a//../b"] {
+    expect keeping(path) fails json.Error { path: "samples[0].keep[0]", .. }
+  }
 }

@@ -89,6 +89,10 @@ test "a mistake in the file is pointed out before anything runs" with scenarios 
     (`"name": "lost", "regions": ["atlantis"]`, "pool.json has no region named atlantis"),
     (`"name": "fine"`, "two samples are named fine"),
     (`"name": "x", "timeout_seconds": 0`, `"samples[1].timeout_seconds": must be at least 1`),
+    (
+      `"name": "up", "keep": ["out/../../x"]`,
+      `"samples[1].keep[0]": can't be empty, start or end with a slash, or have a .. part`,
+    ),
   )
   with_sandboxes(1, () => {
     first = json.encode(sample("fine", "alps"))
