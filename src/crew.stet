@@ -28,13 +28,13 @@ pub fn Crew.new() -> Crew {
 
 pub fn Crew.is_empty(self) -> Bool { @members.is_empty() }
 
-pub fn Crew.start(edit self, at: Size, job: Job, top: Path, log: Path) {
+pub fn Crew.start(edit self, at: Size, job: Job, top: Path, logs: Path, log: Path) {
   (ours, theirs) = match Sockets.pair() {
     :ok(first, second) => (first, second)
     :failed(reason) => fail reason
   }
 
-  child = match processes.start_copy(worker.argument, top, log, theirs.id()) {
+  child = match processes.start_copy(worker.arguments(logs), top, log, theirs.id()) {
     :started(started) => started
     :not_runnable => fail CannotStart { program: "sandpool", reason: none }
     :failed(reason) => fail CannotStart { program: "sandpool", reason }

@@ -3,6 +3,7 @@ import io
 import uuid
 import ./config { Config }
 import ./history { Run }
+import ./keeping { Wishes }
 import ./plan { Loaded, Plan }
 import ./pool { NoSandbox, Pool }
 import ./processes { CannotStart, Ending }
@@ -13,6 +14,7 @@ pub data Request {
   sample: Sample,
   regions: List<Text>,
   wait: Duration,
+  keep: Wishes? = none,
 }
 
 // What a run tells its caller on the way. The number is a sandbox's that can't be repaired.
@@ -120,6 +122,8 @@ pub fn run_sample<E>(pool: Pool, request: Request, tell: fn(Progress) fails E) -
   ending = sandbox.lend(run, request.sample) catch CannotStart(e) {
     Ending { exit_code: io.report(e.exit_code(), "sandpool: {e}") }
   }
+
+  if request.keep is some(wishes) { keeping.keep_files(pool.layout, sandbox.number, wishes) }
 
   // The sample's result stands even if this fails, and no later sample gets the damage.
   take_back(edit sandbox, Return { ending, regions: wanted }) catch e {

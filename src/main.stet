@@ -28,6 +28,7 @@ type Action =
   | status  // list the sandboxes
   | report  // show the time saved, and which samples leave a mess
   | verify  // check every free sandbox now, and remove what is damaged
+  | suite_worker(WorkerOptions)  // only for sandpool's own use
 
 data RunOptions {
   regions: List<Text>,  // a region that the sample needs
@@ -41,6 +42,8 @@ data SuiteOptions {
   timeout: Duration?,  // stop a sample after this long, unless it has its own timeout_seconds
   logs: cli.File?,     // the folder for each sample's NAME.log (default: ./logs)
 }
+
+data WorkerOptions { logs: cli.File }
 
 type Jobs = Int where it >= 1
 
@@ -56,6 +59,8 @@ RunOptions is cli.Cli {
 SuiteOptions is cli.Cli {
   jobs as "--jobs N", timeout as "--timeout DURATION", logs as "--logs FOLDER"
 }
+
+WorkerOptions is cli.Cli { logs as "--logs FOLDER" }
 
 // As with env and timeout, these codes are unlikely to be mistaken for a sample's own.
 const none_free: u8 = 124
@@ -125,34 +130,31 @@ fn describe(verified: Damage?) -> Text {
 }
 
 fn perform(top: Path, action: Action) -> u8 {
-  opened = Pool.open(top)
   match action {
     :run(program, arguments, options) => {
       request = options.request(program, arguments.texts())
-      return loan.run_sample(opened, request, _ => {}).ending.exit_code
+      return loan.run_sample(Pool.open(top), request, _ => {}).ending.exit_code
     }
-    :suite(file, options) =>
+    :suite(file, options) => {
+      opened = Pool.open(top)
       return suite.run(opened, options.request(file, opened.config.sandboxes))
-    :status => io.with_stdout(add => add(status.format(opened.look())))
-    :report => print_report(opened)
-    :verify => return verify_all(opened)
+    }
+    :status => io.with_stdout(add => add(status.format(Pool.open(top).look())))
+    :report => print_report(Pool.open(top))
+    :verify => return verify_all(Pool.open(top))
+    :suite_worker(options) => return worker.work(top, options.logs.path())
   }
 
   0
 }
 
 pub fn main() -> u8 {
-  options: Options? = if worker.is_this_process() {
-    none
-  } else {
-    cli.read<Options>("sandpool") catch e { return cli.report(e) }
-  }
-
-  top: Path = options?.pool?.path() else settings.path("SANDPOOL") else "pool"
+  options = cli.read<Options>("sandpool") catch e { return cli.report(e) }
+  top: Path = options.pool?.path() else settings.path("SANDPOOL") else "pool"
 
   // A signal cancels the work, which stops the sample and leaves its sandbox to be verified later.
   (exit_code, received) = sockets.until_signal([:int, :term, :hup, :quit], time_to_stop, () => {
-    (if options is some(given) { perform(top, given.command) } else { worker.work(top) }) catch e {
+    perform(top, options.command) catch e {
       if not tasks.is_canceled() { Log.line("sandpool: {e}") }
       if e is pool.NoSandbox(:all_busy | :held_up) { none_free } else { own_failure }
     }

@@ -213,7 +213,7 @@ fn start(launch: Launch, lock_path: Path) -> exec.Child {
 
 // Starts another sandpool, which has empty input and writes to `log`. It gets `socket` where a
 // command gets its lock, so that no command that it runs inherits it.
-pub fn start_copy(argument: Str, top: Path, log: Path, socket: net.ConnId) -> exec.StartResult {
+pub fn start_copy(arguments: [Text], top: Path, log: Path, socket: net.ConnId) -> exec.StartResult {
   options = exec.Start {
     input: :discard,
     output: :file(log, :append),
@@ -226,7 +226,7 @@ pub fn start_copy(argument: Str, top: Path, log: Path, socket: net.ConnId) -> ex
     group: :new_group,  // Ctrl-Z mustn't keep it from enforcing a time limit.
   }
 
-  exec.start(exec.any_program("/proc/self/exe", [argument]), options)
+  exec.start(exec.any_program("/proc/self/exe", arguments), options)
 }
 
 // The socket that `start_copy` gave this process. Its number has to be written out.

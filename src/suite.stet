@@ -172,7 +172,7 @@ fn Suite.start(edit self, at: Size) {
     usual_limit: @request.usual_limit,
   }
 
-  @crew.start(at, job, @pool.layout.top, @logs.file_for(sample.name))
+  @crew.start(at, job, @pool.layout.top, @request.logs, @logs.file_for(sample.name))
   @advance(at, :chosen)
 }
 

@@ -358,3 +358,38 @@ test "whatever fails, no sample runs twice, or passes unless it ran to its end" 
     expect run_command("run --wait 1m sample show").stdout == ""
   })
 }
+
+fn Listed.keeping(self, paths: Str) -> Listed {
+  keep = words(paths).map(path => listing.KeptPath.of(path) else panic("it's a path to keep"))
+  Listed { ..self, keep }
+}
+
+test "files are kept however a sample ends, and are there when its result is" with scenarios {
+  (steps, verdict) = each(("", "pass"), ("exit=3", "fail (exit 3)"), ("sleep=30", "timeout"))
+  with_sandboxes(1, () => {
+    write_suite([
+      sample("a", "", "put=out/maps/1:one put=two:two {steps}", 1.0).keeping("two out/maps/1"),
+      sample("b", "", "show sleep=60"),
+    ])
+
+    suite = start_command("suite --logs night suite.json")
+    while suite.stderr() == "" { wait(10ms) }
+    expect suite.stderr().starts_with("a: {verdict}")
+    expect read_file("night/a.kept/out/maps/1") == "one" and read_file("night/a.kept/two") == "two"
+
+    _ = suite.wait_for_exit(2m)
+    expect read_file("night/b.log") == ""
+  })
+}
+
+test "last night's file is replaced, or removed if there's none tonight" with scenarios {
+  with_sandboxes(1, () => {
+    for name in ["route", "notes", "other"] { write_file("logs/a.kept/{name}", "last night") }
+    write_suite([sample("a", "", "put=notes:new").keeping("route notes")])
+    expect run_command("suite suite.json").exit_code == 0
+    expect read_file("logs/a.kept/route") is none and read_file("logs/a.kept/notes") == "new"
+    expect read_file("logs/a.kept/other") == "last night"
+    expect (log_of("a") else "").lines()[0]
+      == `sandpool: couldn't keep route: "pool/sandboxes/1/route": no such file or folder`
+  })
+}

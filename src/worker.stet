@@ -3,6 +3,7 @@
 //
 // Its streams are those of an ordinary run whose output goes to a log. It reads its job from a
 // socket and writes its notices there, each as a line of JSON.
+import exec
 import json { Json }
 import net
 import streams
@@ -11,6 +12,7 @@ import tasks
 import time
 import ./board { Notice }
 import ./config { Config }
+import ./keeping { Wishes }
 import ./listing { Listed }
 import ./loan { Request }
 import ./pool { NoSandbox, Pool }
@@ -18,10 +20,9 @@ import ./processes { Interrupted }
 import ./results { Result }
 import ./sandbox { Sample, Sandbox }
 
-// A worker's whole command line. It isn't for people, so --help leaves it out.
-pub const argument = "suite-worker"
-
-pub fn is_this_process() -> Bool { Env.args() is [only] and "{only}" == argument }
+// The logs folder isn't part of the job, since sandpool's limits only let it write there if its
+// command line names it.
+pub fn arguments(logs: Path) -> List<Text> { ["suite-worker", "--logs", exec.path_argument(logs)] }
 
 pub data Job {
   config: Config,
@@ -33,7 +34,7 @@ pub data Job {
 
 pub Job is Json
 
-pub fn work(top: Path) -> u8 {
+pub fn work(top: Path, logs: Path) -> u8 {
   claim attempt.calls.size <= 1
 
   suite = processes.socket_to_parent()
@@ -41,13 +42,13 @@ pub fn work(top: Path) -> u8 {
   if not suite.next_line(edit lines) { fail Interrupted {} }
 
   job = json.decode<Job>(lines.line())
-  last_notice = attempt(Pool.of(top, job.config, job.suite_pid), job.request(), suite)
+  last_notice = attempt(Pool.of(top, job.config, job.suite_pid), job.request(logs), suite)
   as_cleanup(() => tell(suite, last_notice))
   0
 }
 
 // It doesn't wait for a sandbox, since another sample may save more by the time that one is free.
-fn Job.request(self) -> Request {
+fn Job.request(self, logs: Path) -> Request {
   sample = Sample {
     program: @sample.command[0],
     arguments: @sample.command[1..],
@@ -56,7 +57,8 @@ fn Job.request(self) -> Request {
     suite_folder: @suite_folder,
   }
 
-  Request { name: @sample.name, sample, regions: @sample.regions, wait: 0s }
+  keep = Wishes { sample: @sample.name, paths: @sample.keep.map(path => Text(path)), logs }
+  Request { name: @sample.name, sample, regions: @sample.regions, wait: 0s, keep }
 }
 
 fn attempt(pool: Pool, request: Request, suite: net.Conn) -> Notice {

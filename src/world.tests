@@ -90,6 +90,16 @@ fn set_working_folder(operand: Str) {
   file_details.make_symlink(system.any_path(folder), "{process}/cwd")
 }
 
+// Saves a file that's given as PATH:TEXT, and makes its folders.
+fn put(operand: Str) {
+  (path, some(text)) = operand.cut(':') else panic("no text")
+  if path.cut_last('/') is (above, some(_)) {
+    io.make_folders(system.any_path(above), durable: false)
+  }
+
+  io.save(system.any_path(path), text, durable: false)
+}
+
 fn sample() -> u8 { perform(Env.args().map(step => "{step}")) }
 
 // Follows steps such as sleep=5 or exit=3, and returns the exit code.
@@ -101,6 +111,7 @@ fn perform(steps: [Text]) -> u8 {
       ("show", none) => show()
       ("sync", none) => io.sync_tree(".")
       ("write", some(path)) => io.save(system.any_path(path), "junk", durable: false)
+      ("put", some(file)) => put(file)
       ("remove", some(path)) => io.remove_tree(system.any_path(path), durable: false)
       ("forbid", some(path)) => file_details.chmod(system.any_path(path), 0)
       ("link", some(path)) => file_details.make_symlink("/here/home", system.any_path(path))

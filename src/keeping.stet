@@ -1,0 +1,57 @@
+// Copies the files that a suite's sample wants kept from its sandbox to the logs folder. A link
+// could lead to another sample's file, so none is followed at either end.
+import file_details
+import io
+import system
+import tasks
+import ./layout { Layout }
+import ./processes { Interrupted }
+
+// The paths are as the suite's file spells them.
+pub data Wishes { sample: Text, paths: List<Text>, logs: Path }
+
+pub fn keep_files(layout: Layout, number: Int, wishes: Wishes) {
+  var files = Set<Text>()
+  for written in wishes.paths {
+    path = as_listed(written)
+    if files.has(path) { continue }
+
+    target = "{wishes.sample}.kept/{path}"
+    keep_file(layout, number, path, wishes.logs, target) catch e {
+      if tasks.is_canceled() { fail Interrupted {} }
+      shown = system.unquoted_line(written)
+      Log.line("sandpool: couldn't keep {shown}: {e}")
+      remove_earlier(wishes.logs, target) catch cause {
+        Log.line("sandpool: an earlier {shown} may still be there: {cause}")
+      }
+
+      continue
+    }
+
+    files.add(path)
+  }
+}
+
+// Spells a path as a listing of the sandbox would.
+fn as_listed(written: Str) -> Text {
+  names = written.split('/').filter(name => name != "" and name != ".")
+  system.decode_file_name(names.join("/").bytes)
+}
+
+// It's copied and not moved, since it may be part of a region, or have another name somewhere.
+fn keep_file(layout: Layout, number: Int, path: Str, logs: Path, target: Str) {
+  source = io.Folder.open_to_read(layout.sandboxes()).open("{number}/{path}")
+  mode = (file_details.metadata_of(source).mode & 0o777) | 0o400
+
+  // A save would refuse to replace a link or a read-only file.
+  remove_earlier(logs, target)
+  folder = io.Folder.open_or_create(logs)
+  folder.make_folders(target.cut_last('/').0)
+  folder.save_with(target, mode: mode, add => source.fail_if_changed(() => source.read_with(add)))
+}
+
+fn remove_earlier(logs: Path, target: Str) {
+  folder = io.Folder.open_or_create(logs)
+  earlier = folder.stat(target) catch io.Error { reason: :invalid, .. } { return }
+  if earlier is some(found) and found.kind is not :folder { folder.remove(target) }
+}
