@@ -9,9 +9,9 @@ import ./manifest { Differences, Manifest }
 import ./plan { Loaded }
 
 pub data Damage {
-  differences: Differences = Differences {},
+  differences: Differences = Differences {},  // those that count as a mess
   spoiled: List<Text> = [],  // the regions that have to be loaded again
-  strays: List<Text> = [],   // what has to be removed from the other regions, or from beside them
+  strays: List<Text> = [],  // what has to be removed from the other regions, or from beside them
 }
 
 const sandbox_mode = 0o755
@@ -22,7 +22,8 @@ spec fn is_whole(checked: Differences?) -> Bool {
 }
 
 // A sample may even have removed or replaced the sandbox's own folder, so that's put back first.
-pub fn inspect(layout: Layout, number: Int, regions: [Loaded]) -> Damage {
+// The files in `kept` aren't a mess, but are strays or spoil their regions like any others.
+pub fn inspect(layout: Layout, number: Int, regions: [Loaded], kept: Set<Text> = Set()) -> Damage {
   // Every region is checked, and so is what's beside them.
   claim if succeeds {
     every loaded in regions {
@@ -80,7 +81,28 @@ pub fn inspect(layout: Layout, number: Int, regions: [Loaded]) -> Damage {
     damage.add(found)
   }
 
+  damage.differences = damage.differences.excusing(kept, folders_with_only(sandbox, kept))
   damage
+}
+
+// Returns the folders that hold some of these files and nothing else, at any depth.
+fn folders_with_only(sandbox: io.Folder, files: Set<Text>) -> Set<Text> {
+  var above = Set<Text>()
+  for file in files {
+    for at, byte in file.bytes {
+      if byte == '/' { above.add(file[..at]) }
+    }
+  }
+
+  // In this order, a folder comes after those that are in it.
+  var found = Set<Text>()
+  for folder in above.keys().sorted().reversed() {
+    names = sandbox.list_names(folder) catch io.Error { reason: :denied, .. } { continue }
+    paths = names.map(name => "{folder}/{name}")
+    if paths.all(path => files.has(path) or found.has(path)) { found.add(folder) }
+  }
+
+  found
 }
 
 // Returns how a region differs from its manifest, or none if it has no manifest.

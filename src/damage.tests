@@ -87,3 +87,35 @@ test "an older manifest still vouches for its region, and still shows damage" {
   expect inspect(layout, 1, regions).differences
     == Differences { changed: ["alps/index", "alps/p"] }
 }
+
+type Leaf = absent | kept | stray | empty_folder
+
+// Some of these names sort between a folder's and those of what it holds.
+const leaves: [Str] = ["o/1", "o/a/1", "o/a/2", "o/a-/1", "o/a/b/c/1", "o-/1", "o.1"]
+
+test "a new name is a mess unless all that's at or below it is kept" (drawn: [Leaf; 7]) {
+  layout = Layout { top: "pool" }
+  sandbox = io.Folder.open_or_create(layout.sandbox(1))
+  var kept = Set<Text>(), messy = Set<Text>()
+  for at, path in leaves {
+    if drawn[at] is :absent { continue }
+    sandbox.make_folders(path)
+    if drawn[at] is not :empty_folder {
+      sandbox.remove(path)
+      sandbox.save(path, "")
+    }
+
+    if drawn[at] is :kept { kept.add(path) } else { messy.add(path.cut('/').0) }
+  }
+
+  found = inspect(layout, 1, [], kept)
+  expect found.differences == Differences { added: messy.keys().sorted() }
+  expect found.strays == sandbox.list_names()
+}
+
+test "a new folder that can't be listed is a mess" {
+  layout = Layout { top: "pool" }
+  Fs.files["pool/sandboxes/1/out/map"] = []
+  Fs.denied = ["pool/sandboxes/1/out"]
+  expect inspect(layout, 1, [], Set.of([Text("out/map")])).differences.added == ["out"]
+}

@@ -10,7 +10,8 @@ import ./processes { Interrupted }
 // The paths are as the suite's file spells them.
 pub data Wishes { sample: Text, paths: List<Text>, logs: Path }
 
-pub fn keep_files(layout: Layout, number: Int, wishes: Wishes) {
+// Returns the files that were kept, and logs why each of the others wasn't.
+pub fn keep_files(layout: Layout, number: Int, wishes: Wishes) -> Set<Text> {
   var files = Set<Text>()
   for written in wishes.paths {
     path = as_listed(written)
@@ -30,6 +31,8 @@ pub fn keep_files(layout: Layout, number: Int, wishes: Wishes) {
 
     files.add(path)
   }
+
+  files
 }
 
 // Spells a path as a listing of the sandbox would.

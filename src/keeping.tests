@@ -16,7 +16,7 @@ fn sandbox_with(paths: [Str]) -> io.Folder {
 }
 
 fn keep(paths: List<Text>) {
-  keep_files(places, 1, Wishes { sample: "a", paths, logs: "logs" })
+  _ = keep_files(places, 1, Wishes { sample: "a", paths, logs: "logs" })
 }
 
 fn kept_files() -> io.Folder { io.Folder.open_or_create("logs/a.kept") }

@@ -123,10 +123,13 @@ pub fn run_sample<E>(pool: Pool, request: Request, tell: fn(Progress) fails E) -
     Ending { exit_code: io.report(e.exit_code(), "sandpool: {e}") }
   }
 
-  if request.keep is some(wishes) { keeping.keep_files(pool.layout, sandbox.number, wishes) }
+  var kept = Set<Text>()
+  if request.keep is some(wishes) {
+    kept = keeping.keep_files(pool.layout, sandbox.number, wishes)
+  }
 
   // The sample's result stands even if this fails, and no later sample gets the damage.
-  take_back(edit sandbox, Return { ending, regions: wanted }) catch e {
+  take_back(edit sandbox, Return { ending, regions: wanted, kept }) catch e {
     Log.line("sandpool: couldn't repair sandbox {sandbox.number}: {e}")
   }
 

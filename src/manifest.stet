@@ -74,6 +74,15 @@ pub fn compare(expected: Manifest, found: Manifest) -> Differences {
   Differences { added, changed, missing }
 }
 
+// Leaves out the files that were kept, and those of `folders` that are new.
+pub fn Differences.excusing(take self, kept: Set<Text>, folders: Set<Text>) -> Differences {
+  Differences {
+    added: @added.filter(path => not kept.has(path) and not folders.has(path)),
+    changed: @changed.filter(path => not kept.has(path)),
+    missing: @missing,
+  }
+}
+
 // Strays can just be removed, but only the region's command can bring back what it loaded.
 pub fn Differences.needs_reload(self) -> Bool { not (@changed.is_empty() and @missing.is_empty()) }
 

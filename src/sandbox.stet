@@ -240,14 +240,15 @@ fn Sandbox.erase_unlisted(self) {
   for name in damage.unlisted(folder, @record.regions) { erase(folder, name) }
 }
 
-// How a sample ended whose borrower is still here, and the regions that it will put back.
-pub data Return { ending: Ending, regions: List<Region> }
+// How a sample ended whose borrower is still here, the regions that it will put back, and the files
+// that it has kept.
+pub data Return { ending: Ending, regions: List<Region>, kept: Set<Text> }
 
 // Compares the contents with their manifests, and removes all that doesn't match, including the
 // whole of a damaged region. If the sandbox was lent, the run goes in the history.
 pub fn Sandbox.verify(edit self, back: Return?) -> Damage {
   claim if succeeds {
-    @is_trusted and damage.inspect(@layout, @number, old @record.regions) returned result
+    @is_trusted and damage.inspect(@layout, @number, old @record.regions, _) returned result
   }
 
   // All that was found is erased from this sandbox, and nothing else is.
@@ -299,7 +300,7 @@ pub fn Sandbox.verify(edit self, back: Return?) -> Damage {
 
   if @record.state is :clean { @save_state(:changing) }
   started = Clock.monotonic()
-  found = damage.inspect(@layout, @number, @record.regions)
+  found = damage.inspect(@layout, @number, @record.regions, back?.kept else Set())
   if back is not none { @came_back_messy = not found.differences.is_empty() }
 
   // The run is noted before its mess goes, so that a kill can't clear the sample's name. But the

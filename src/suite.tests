@@ -374,7 +374,7 @@ test "files are kept however a sample ends, and are there when its result is" wi
 
     suite = start_command("suite --logs night suite.json")
     while suite.stderr() == "" { wait(10ms) }
-    expect suite.stderr().starts_with("a: {verdict}")
+    expect suite.stderr() == "a: {verdict}\n"
     expect read_file("night/a.kept/out/maps/1") == "one" and read_file("night/a.kept/two") == "two"
 
     _ = suite.wait_for_exit(2m)
@@ -386,10 +386,54 @@ test "last night's file is replaced, or removed if there's none tonight" with sc
   with_sandboxes(1, () => {
     for name in ["route", "notes", "other"] { write_file("logs/a.kept/{name}", "last night") }
     write_suite([sample("a", "", "put=notes:new").keeping("route notes")])
-    expect run_command("suite suite.json").exit_code == 0
+    expect run_command("suite suite.json").stdout == "a: pass\n1 of 1 passed\n"
     expect read_file("logs/a.kept/route") is none and read_file("logs/a.kept/notes") == "new"
     expect read_file("logs/a.kept/other") == "last night"
-    expect (log_of("a") else "").lines()[0]
-      == `sandpool: couldn't keep route: "pool/sandboxes/1/route": no such file or folder`
+    expect log_of("a")
+      == "sandpool: couldn't keep route: \"pool/sandboxes/1/route\": no such file or folder\n"
+  })
+}
+
+// The report's rows for the samples that leave a mess.
+fn blamed() -> List<Text> {
+  run_command("report").stdout.lines()[8..].map(row => words(row).join(" "))
+}
+
+test "a kept file isn't a mess, but anything else is, and the next sample finds neither"
+    with scenarios {
+  (steps, keep, mess) = each(
+    ("put=out/a/b:x put=out/c:x put=alps/new/d:x", "out/a/b ./out//c alps/new/d", ""),
+    ("", "alps/tiles/1", ""),
+    ("put=route:x put=junk:x", "route", "1 0 0 0:00:00 junk"),
+    ("put=out/a/b:x put=out/a/junk:x", "out/a/b", "1 0 0 0:00:00 out"),
+    ("put=out/a:x", "out", "1 0 0 0:00:00 out"),
+    ("put=out/a:x remove=out/a", "out/a", "1 0 0 0:00:00 out"),
+    ("link=route", "route", "1 0 0 0:00:00 route"),
+    ("put=blocked:x", "blocked", "1 0 0 0:00:00 blocked"),
+    ("remove=alps/index", "alps/index", "0 0 1 0:01:30 alps/index"),
+    ("remove=alps/index put=alps/index/a:x", "alps/index/a", "0 1 0 0:01:30 alps/index"),
+  )
+  with_sandboxes(1, () => {
+    write_file("logs/a.kept/blocked/in the way", "")
+    write_suite([sample("a", "alps", steps).keeping(keep), sample("b", "alps", "show")])
+    expect run_command("suite suite.json").stdout
+      == "a: pass{if mess == "" { "" } else { ", mess" }}\nb: pass\n2 of 2 passed\n"
+    expect (log_of("a") else "").contains("repairing a mess") == (mess != "")
+    expect blamed().join("") == if mess == "" { "" } else { "a 1 1 0 0 {mess}" }
+    expect log_of("b") == pristine(["alps"])
+  })
+}
+
+test "a loaded file that's changed and kept isn't a mess, but is loaded again" with scenarios {
+  with_sandboxes(1, () => {
+    write_suite([
+      sample("a", "alps", "put=alps/index:mine").keeping("alps/index"),
+      sample("b", "alps", "show"),
+    ])
+
+    expect run_command("suite suite.json").stdout == "a: pass\nb: pass\n2 of 2 passed\n"
+    expect read_file("logs/a.kept/alps/index") == "mine" and log_of("b") == pristine(["alps"])
+    expect loads() == "alps alps" and blamed().is_empty()
+    expect words(run_command("report").stdout.lines()[3]).last() == "0:01:30"
   })
 }
