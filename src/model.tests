@@ -28,6 +28,10 @@ type Fate = returns | stays | is_killed | leaves_a_child
 type Name = route | search | tiles
 data Visit { name: Name, needs: [Bool; 3], harms: [Harm?; 3], litters: Bool, fate: Fate }
 
+// What a suite's sample asks to keep: in each region the path that a harm would touch, and the file
+// that it may leave beside them.
+data Keeps { in_regions: [Harm?; 3], litter: Bool }
+
 type Event =
   | finish(Slot)
   | kill(Slot)
@@ -51,6 +55,7 @@ data Guest {
   process: HostProcess,
   cue: Text,  // the file that its sample waits for
   is_of_suite: Bool = false,
+  keep: List<Text> = [],
 }
 
 // A run whose sandbox has been verified, which puts it in the report.
@@ -86,8 +91,40 @@ fn Guest.spoiled(self) -> List<Declared> {
 
 fn load_seconds(regions: [Declared]) -> Int { regions.sum(region => region.prices.load.seconds) }
 
-// The paths to which its sample does this harm.
-fn Guest.paths(self, harm: Harm) -> List<Text> { @visit.paths(@wanted, harm) }
+// The paths to which its sample does this harm, and that count as its mess.
+fn Guest.paths(self, harm: Harm) -> List<Text> {
+  @visit.paths(@wanted, harm).filter(path => harm is :deletes or not @keep.has(path))
+}
+
+fn Keeps.paths(self) -> List<Text> {
+  var paths = Place.all.filter_map(place => {
+    @in_regions[Int(place)].map(harm => "{place.name}/{harm.path}")
+  })
+
+  if @litter { paths.push("out") }
+  paths
+}
+
+// What its sample leaves at a path.
+fn Guest.leaves(self, path: Text) -> Text? {
+  if @visit.paths(@wanted, :deletes).has(path) { return none }
+  if Harm.all.any(harm => @visit.paths(@wanted, harm).has(path)) { return "junk" }
+  for region in @wanted {
+    if path == "{region.place.name}/index" { return "1" }
+    if path == "{region.place.name}/tiles/1" { return region.place.name }
+  }
+
+  none
+}
+
+fn Guest.check_kept(self) {
+  name = @visit.name.name
+  log = read_file("logs/{name}.log") else ""
+  for path in @keep {
+    expect read_file("logs/{name}.kept/{path}") == @leaves(path)
+    expect log.contains("sandpool: couldn't keep {path}: ") == (@leaves(path) is none)
+  }
+}
 
 fn Visit.paths(self, wanted: [Declared], harm: Harm) -> List<Text> {
   harmed = wanted.filter(region => @harms[Int(region.place)] == harm)
@@ -232,6 +269,7 @@ fn Model.finish(edit self, at: Int) {
   Room { guest: some(guest), is_busy: true, .. } = copy @rooms[at] else return
   write_file(guest.cue, "")
   if guest.is_of_suite { wait(20s) } else { expect guest.process.wait_for_exit(1m) == 0 }
+  guest.check_kept()
 
   @verify(at)
   @rooms[at].is_busy = false
@@ -343,19 +381,24 @@ test "the pool does as a plain model does" (prices: [Prices; 3], turns: [Turn; 1
 }
 
 // A suite that's under way. Its samples wait for their cues, so their fates aren't used.
-data Night { process: HostProcess, jobs: Int, waiting: List<Visit> }
+data Night { process: HostProcess, jobs: Int, waiting: List<Visit>, keeps: [Keeps; 3] }
 
-fn Model.begin_suite(self, visits: [Visit], jobs: Int) -> Night {
+fn Model.begin_suite(self, visits: [Visit], keeps: [Keeps; 3], jobs: Int) -> Night {
   samples = visits.map(visit => {
     wanted = @wanted_by(visit)
     command = sample_command(visit, wanted, visit.name.name).words().map(word => copy word)
     regions = wanted.map(region => copy region.place.name)
+    keep = keeps[Int(visit.name)].paths()
+    for path in keep {
+      write_file("logs/{visit.name.name}.kept/{path}", "last night")
+    }
+
     "\{\"name\": \"{visit.name.name}\", \"command\": {json.encode(command)}, "
-      + "\"regions\": {json.encode(regions)}}"
+      + "\"regions\": {json.encode(regions)}, \"keep\": {json.encode(keep)}}"
   })
 
   write_file("suite.json", "\{\"samples\": [{samples.join(",")}]}")
-  Night { process: start_command("suite --jobs {jobs} suite.json"), jobs, waiting: visits }
+  Night { process: start_command("suite --jobs {jobs} suite.json"), jobs, waiting: visits, keeps }
 }
 
 // The position of the waiting sample that saves most, if a room is free.
@@ -396,6 +439,7 @@ fn Model.catch_up(edit self, edit night: Night) {
       process: night.process,
       cue: visit.name.name,
       is_of_suite: true,
+      keep: night.keeps[Int(visit.name)].paths(),
     })
   }
 
@@ -406,6 +450,7 @@ test "so does a suite, beside other runs" (
   prices: [Prices; 3],
   turns: [Turn; 3],
   drawn: [Visit; 3],
+  keeps: [Keeps; 3],
   jobs: Slot,
   leaving: [Slot; 2],
 ) with scenarios {
@@ -418,7 +463,7 @@ test "so does a suite, beside other runs" (
     }
 
     visits = Name.all.map(name => Visit { ..drawn[Int(name)], name })
-    var night = model.begin_suite(visits, Int(jobs) + 1)
+    var night = model.begin_suite(visits, keeps, Int(jobs) + 1)
     model.catch_up(edit night)
 
     // These let every sample through, even if only the first room is in use.
@@ -432,7 +477,8 @@ test "so does a suite, beside other runs" (
     }
 
     results = visits.map(visit => {
-      is_messy = Harm.all.any(harm => not visit.paths(model.wanted_by(visit), harm).is_empty())
+      run = model.past.first_where(past => past.guest.cue == visit.name.name) else panic("it ran")
+      is_messy = not run.mess().is_empty()
       "{visit.name.name}: pass{if is_messy { ", mess" } else { "" }}\n"
     })
 

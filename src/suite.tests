@@ -437,3 +437,81 @@ test "a loaded file that's changed and kept isn't a mess, but is loaded again" w
     expect words(run_command("report").stdout.lines()[3]).last() == "0:01:30"
   })
 }
+
+test "suites that share a sandbox each keep their own samples' files" with scenarios {
+  set_time_limit(300s)
+  with_sandboxes(1, () => {
+    names: [Str] = ["a", "b"]
+    for name in names {
+      write_suite(
+        [sample(name, "", "put=out/map:{name} sleep=1").keeping("out/map")],
+        "{name}.json",
+      )
+    }
+
+    ended =
+      simulate(only: [], () => tasks.map_index(2, at => run_command("suite {names[at]}.json")))
+    for at, name in names {
+      expect ended[at].stdout == "{name}: pass\n1 of 1 passed\n"
+      expect read_file("logs/{name}.kept/out/map") == name
+    }
+  })
+}
+
+// A file is never a part of what was left. With a result it's tonight's, or else it's gone and the
+// log says why.
+fn expect_kept_or_explained(said: Str, paths: [Str]) {
+  for path in paths {
+    found = read_file("logs/a.kept/{path}")
+    expect found is none or found == "tonight" or found == "last night"
+    if said.contains("a: pass") and found != "tonight" {
+      log = log_of("a") else ""
+      expect log.contains("couldn't keep {path}: ")
+      expect found is none or log.contains("an earlier {path} may still be there")
+    }
+  }
+}
+
+fn write_suite_that_keeps() {
+  for path in ["out/map", "gone"] { write_file("logs/a.kept/{path}", "last night") }
+  write_suite([sample("a", "", "put=out/map:tonight").keeping("out/map gone")])
+}
+
+test "whatever fails, a kept file is whole, and last night's isn't taken for it" with scenarios {
+  set_time_limit(300s)
+  with_sandboxes(1, () => {
+    write_suite_that_keeps()
+    result = simulate(except: [:power_loss], () => run_command("suite suite.json"))
+    expect_kept_or_explained(result.stderr, ["out/map", "gone"])
+    expect run_command("run --wait 1m sample show").stdout == ""
+  })
+}
+
+test "a power cut after the result neither loses a kept file nor brings one back" with scenarios {
+  with_sandboxes(1, () => {
+    write_suite_that_keeps()
+    expect run_command("suite suite.json").exit_code == 0
+    scenarios.power_loss()
+    expect read_file("logs/a.kept/out/map") == "tonight" and read_file("logs/a.kept/gone") is none
+  })
+}
+
+test "a sample that's stopped before its files are kept is unfinished" with scenarios {
+  set_time_limit(300s)
+  operation = each(1..=320)
+  with_sandboxes(1, () => {
+    write_suite_that_keeps()
+    suite = start_command("suite suite.json")
+    (code, _) = sim.pause_at_file_operation(
+      operation,
+      1s,
+      () => suite.wait_for_exit(1m),
+      _ => suite.signal(:term),
+    )
+
+    expect code == 0 or operation < 320  // The last try comes after the suite has ended.
+    expect not (log_of("a") else "").contains("couldn't keep out/map")
+    expect not suite.stdout().contains("mess") and not suite.stdout().contains("error")
+    expect_kept_or_explained(suite.stdout(), ["out/map", "gone"])
+  })
+}
