@@ -46,3 +46,16 @@ make_pool() {
 ]}
 END
 }
+
+expect_lines() {
+  file=$1
+  shift
+  printf '%s\n' "$@" | diff - "$file" || fail "$file isn't as expected"
+}
+
+# Starts again with this many sandboxes, and these regions.
+new_pool() {
+  rm -rf pool logs
+  mkdir pool
+  printf '{"sandboxes": %s, "regions": [%s]}\n' "$1" "${2-}" > pool/pool.json
+}

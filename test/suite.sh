@@ -4,19 +4,6 @@ set -e
 . "$(dirname "$0")/common.sh"
 export HERE="$PWD"
 
-expect_lines() {
-  file=$1
-  shift
-  printf '%s\n' "$@" | diff - "$file" || fail "$file isn't as expected"
-}
-
-# Starts again with this many sandboxes, and these regions.
-new_pool() {
-  rm -rf pool logs
-  mkdir pool
-  printf '{"sandboxes": %s, "regions": [%s]}\n' "$1" "${2-}" > pool/pool.json
-}
-
 # Writes suite.json. Each line of input is a sample's name, regions, timeout and shell line.
 write_suite() {
   python3 -c '
