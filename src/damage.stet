@@ -65,6 +65,15 @@ pub fn inspect(layout: Layout, number: Int, regions: [Loaded], kept: Set<Text> =
     }
   }
 
+  // If nothing was kept, nothing is excused.
+  claim if succeeds {
+    last Differences.excusing(_, kept, _) returned result.differences
+  }
+
+  claim if succeeds and kept.is_empty() {
+    last Differences.excusing(all, _, _) returned _ and result.differences == all
+  }
+
   var damage = Damage {}
   parent = io.Folder.open_or_create(layout.sandboxes())
   if restore_folder(parent, "{number}") { damage.differences.changed.push(".") }
@@ -87,6 +96,8 @@ pub fn inspect(layout: Layout, number: Int, regions: [Loaded], kept: Set<Text> =
 
 // Returns the folders that hold some of these files and nothing else, at any depth.
 fn folders_with_only(sandbox: io.Folder, files: Set<Text>) -> Set<Text> {
+  claim if files.is_empty() { succeeds and result.is_empty() }
+
   var above = Set<Text>()
   for file in files {
     for at, byte in file.bytes {

@@ -10,14 +10,43 @@ import ./processes { Interrupted }
 // The paths are as the suite's file spells them.
 pub data Wishes { sample: Text, paths: List<Text>, logs: Path }
 
+// Where a file goes, from the top of the logs folder.
+fn Wishes.target(self, path: Str) -> Text { "{@sample}.kept/{path}" }
+
 // Returns the files that were kept, and logs why each of the others wasn't.
 pub fn keep_files(layout: Layout, number: Int, wishes: Wishes) -> Set<Text> {
+  // A file only counts as kept if it was asked for, and was copied from this sandbox to its own
+  // sample's folder.
+  claim if succeeds {
+    every path in result {
+      keep_file(layout, number, path, wishes.logs, wishes.target(path)) returned _
+        and any written in wishes.paths { as_listed(written) == path }
+    }
+  }
+
+  // One that can't be kept doesn't stop the others, and last night's isn't just left in its place.
+  claim if succeeds {
+    every written in wishes.paths {
+      result.has(as_listed(written))
+        or (keep_file(path: as_listed(written)) failed _
+          and remove_earlier(wishes.logs, wishes.target(as_listed(written))) called)
+    }
+  }
+
+  claim if wishes.paths.is_empty() {
+    succeeds
+      and result.is_empty()
+      and keep_file never called
+      and remove_earlier never called
+      and Log.line never called
+  }
+
   var files = Set<Text>()
   for written in wishes.paths {
     path = as_listed(written)
     if files.has(path) { continue }
 
-    target = "{wishes.sample}.kept/{path}"
+    target = wishes.target(path)
     keep_file(layout, number, path, wishes.logs, target) catch e {
       if tasks.is_canceled() { fail Interrupted {} }
       shown = system.unquoted_line(written)

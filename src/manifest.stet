@@ -76,6 +76,18 @@ pub fn compare(expected: Manifest, found: Manifest) -> Differences {
 
 // Leaves out the files that were kept, and those of `folders` that are new.
 pub fn Differences.excusing(take self, kept: Set<Text>, folders: Set<Text>) -> Differences {
+  claim every path: Text {
+    result.added.has(path) == (@added.has(path) and not kept.has(path) and not folders.has(path))
+  }
+
+  // Keeping a file excuses no loss, and no change to the folders around it.
+  claim result.missing == @missing
+  claim every path: Text {
+    result.changed.has(path) == (@changed.has(path) and not kept.has(path))
+  }
+
+  claim if kept.is_empty() and folders.is_empty() { result == self }
+
   Differences {
     added: @added.filter(path => not kept.has(path) and not folders.has(path)),
     changed: @changed.filter(path => not kept.has(path)),

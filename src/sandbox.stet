@@ -251,6 +251,11 @@ pub fn Sandbox.verify(edit self, back: Return?) -> Damage {
     @is_trusted and damage.inspect(@layout, @number, old @record.regions, _) returned result
   }
 
+  // Only the files that this borrower kept are excused.
+  claim before damage.inspect(_, _, _, kept) {
+    if back is some(given) { kept == given.kept } else { kept.is_empty() }
+  }
+
   // All that was found is erased from this sandbox, and nothing else is.
   claim if succeeds {
     every path in result.strays + result.spoiled { erase(path: path) returned _ }
