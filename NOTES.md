@@ -70,3 +70,4 @@ The spec is a short brief. These are the readings that the program follows.
 - Only a regular file is kept, and no symbolic link is followed, in the sandbox or below the logs folder. The copy has the file's permissions, less the umask, and its owner can always read it.
 - Keeping removes nothing but the earlier file at each PATH. So one that's no longer in `keep` stays, and a folder where a file should go, or a file where a folder should, means that it can't be kept.
 - A new folder that holds anything besides kept files counts as one added path, as any new folder does.
+- If the logs' disk is full, a sample's log may have no room to say that a file couldn't be kept. The earlier file is still removed.

@@ -464,7 +464,7 @@ fn expect_kept_or_explained(said: Str, paths: [Str]) {
   for path in paths {
     found = read_file("logs/a.kept/{path}")
     expect found is none or found == "tonight" or found == "last night"
-    if said.contains("a: pass") and found != "tonight" {
+    if (said.contains("a: pass") or said.contains("a: fail")) and found != "tonight" {
       log = log_of("a") else ""
       expect log.contains("couldn't keep {path}: ")
       expect found is none or log.contains("an earlier {path} may still be there")
@@ -481,8 +481,25 @@ test "whatever fails, a kept file is whole, and last night's isn't taken for it"
   set_time_limit(300s)
   with_sandboxes(1, () => {
     write_suite_that_keeps()
-    result = simulate(except: [:power_loss], () => run_command("suite suite.json"))
+    result = simulate(except: [:power_loss, :disk_full], () => run_command("suite suite.json"))
     expect_kept_or_explained(result.stderr, ["out/map", "gone"])
+    expect run_command("run --wait 1m sample show").stdout == ""
+  })
+}
+
+// The log is on the same disk, so it may have no room to say why.
+test "if the disk fills, a file is kept whole or is gone by the time of the result" with scenarios {
+  set_time_limit(300s)
+  with_sandboxes(1, () => {
+    write_suite_that_keeps()
+    said = simulate(only: [:disk_full], () => run_command("suite suite.json")).stderr
+    found = ["out/map", "gone"].map(path => read_file("logs/a.kept/{path}") else "none").join(", ")
+    expect found == match said.lines().last() else "" {
+      "a: pass" => "tonight, none"
+      "a: error" => "last night, last night"
+      else => "none, none"  // There was no room for the sample's file, or for its copy.
+    }
+
     expect run_command("run --wait 1m sample show").stdout == ""
   })
 }
