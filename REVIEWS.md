@@ -16,7 +16,7 @@ Each of these was seen, and could hurt a user. README.md or NOTES.md gives most 
 1. **An edit to an idle sandbox reaches the next sample, which is blamed.** One sample runs `ln -s "$PWD/alps/tiles" /elsewhere/KEPT`, and I later edit KEPT. The next sample reads my edit, and the report blames it. A sample that writes to `../1/alps/tiles` from sandbox 2 does the same. Rule 9 in NOTES.md says "no link", but holds only for hard links. Should it say so, or should a clean sandbox be verified before it's lent?
 2. **A loader's hard link lets a sample destroy the original.** With the load `ln ORIGINAL f`, a sample that writes to `f` changes ORIGINAL. sandpool says that it's repairing the mess, but loads the bad bytes again, and later samples get them with no warning.
 3. **A child that's working elsewhere is missed.** A Python sample starts a child with `cwd="/"`, which writes into the sandbox by its full path. If sandpool and its supervisor are both killed, the sandbox is lent again, and the next sample reads the child's write and is blamed.
-4. **A file that can't be kept is erased, and its sample is blamed.** That happens if the output is a symbolic link to a file beside it, if last night kept a file `out` and tonight keeps `out/map.png`, or if NAME.kept is a link or has a read-only folder. In the last two cases last night's file stays too, and only the log says so.
+4. **A file that can't be kept is erased, and its sample is blamed.** That happens if the output is a symbolic link to a file beside it, if last night kept a file `out` and tonight keeps `out/map.png`, or if NAME.kept is a link or has a read-only folder. With such a NAME.kept, last night's file stays too, and only the log says so.
 5. **Two suites that share a logs folder and a sample's name lose each other's files.** Suite A's `route` kept its file and passed. Suite B's `route` ended later without one, and removed A's. The reason was in no log, since A had replaced B's.
 6. **`echo warning > /dev/stderr` in a sample erases its log so far.** Many shell scripts write that way.
 7. **A slow loader holds up a suite for as long as it takes,** whatever `--timeout` says. So one that hangs means no results in the morning.
