@@ -1,5 +1,55 @@
 # Reviews
 
+## 2027-01-07, second review, at ffcc6da
+**One bug was found.**
+
+### Bug: if the pool is replaced during a run, a sample keeps another's file
+Here the pool is a link, which is switched to a second pool while a suite is running:
+
+```sh
+mkdir a b; ln -s a pool
+echo '{"sandboxes": 1, "regions": []}' | tee a/pool.json > b/pool.json
+for n in old new; do
+  echo '{"samples": [{"name": "'$n'", "keep": ["route.txt"],
+    "command": ["sh", "-c", "echo '$n' > route.txt; sleep 3"]}]}' > $n.json
+done
+sandpool suite old.json & sleep 1
+ln -sfn b pool
+sandpool suite new.json; wait
+cat logs/old.kept/route.txt
+```
+
+**The right answer** is `old`, which is still in a/sandboxes/1. "A kept file has exactly the bytes that its own sample left" (TICKET.md, and rule 13 in NOTES.md). An `error` with a reason would also do.
+
+**The program** gives `new`, every time. Both samples get `pass`, and both logs are empty. It does the same with no link, if the pool is started afresh by `rm -rf pool`, `mkdir pool` and the same pool.json.
+
+The same switch of the link also does this:
+- **It loses the other sample's output.** Let `old` be just `sleep 2`, and let `new` write and keep a map.png of 100 MB and then route.txt. Both should be kept, and neither sample is messy. In five tries of five, route.txt was erased before it could be kept, and `old` got `pass, mess` for `new`'s two files. That breaks rules 6 and 7.
+- **It changes a sandbox that the run never borrowed.** Let b's idle sandbox hold oslo, and switch the link during `sandpool run -r alps sleep 2`. The run should leave b alone. It erased oslo there and loaded alps, and b's report blamed `sleep` for adding oslo and for 1:30 of reloading.
+
+### What else was tried
+All of this was on the built program, and showed no bug:
+- About 1,900 suites with a real system call made to fail by strace, once or from then on: no space, I/O errors, and no descriptors, locks or processes. None panicked. No `pass` had a wrong, stale or lost copy without a word in its log, and the next sample always got a clean sandbox and no blame. Failing every `write` hung the suite, but that includes the runtime's own wake-ups, which no full disk fails.
+- A region of 1,100,000 files (7 seconds and about 500 MB to verify), 100 samples over 250 regions, a kept file of 5 GB, sparse strays of 1 TB, and command lines of 1.8 MB in the history.
+- Low limits on open files, with 400 sandboxes or a deep tree, and on file sizes.
+- What a sample inherits: its variables, limits, signals and descriptors. Samples that signal their group or their parent, pause themselves, read /dev/tty, leave an immutable file, or use a pool inside their sandbox.
+- Names of 255 bytes for regions and kept files, folders whose names aren't UTF-8, odd `--logs` folders, one run piped into another, and lock files removed during a run.
+
+Mounts, a disk that's really full and other accounts' processes still weren't tried.
+
+### For the owner to decide
+These were seen too, and are in addition to the first review's.
+
+1. **A `--logs` link that's switched during a sample splits its output.** With `latest` moved from mon to tue, the log is in mon and the kept file is in tue, where it passes for Tuesday's.
+2. **A sample whose sandbox couldn't be inspected gets a plain `pass`.** After a disk error there, a messy sample had no `, mess`, and only its log showed trouble. The report later called the run abandoned, and counted its kept file's folder as a mess.
+3. **A kept file that's a hard link to a loaded one is a mess.** `ln alps/tiles out`, with `out` kept, gives `pass, mess` and a reload of alps, though no byte changed.
+4. **A sandbox that was filled by hand is emptied.** If pool/sandboxes/1 has files before sandpool first uses it, they're erased. All that's said is that it "wasn't left clean".
+5. **Smaller things.**
+   - A sample doesn't get the caller's variables whose names start with `STET_`.
+   - If history.jsonl is a link to a file outside the pool, no run is recorded, and the warning says to edit package.stet.
+   - With `ulimit -n 64`, no sample can start.
+   - A sparse file's copy takes its full size on the disk.
+
 ## 2027-01-07, at 4afce7a
 **No bug was found.** All of this was tried on the built program:
 - 15,000 random messes with random `keep` lists, with file modes enforced, against a separate model of the result, the copies and the repaired sandbox. Six differed, all by the unlistable folder in 9 below.
