@@ -394,7 +394,7 @@ test "last night's file is replaced, or removed if there's none tonight" with sc
   })
 }
 
-// The report's rows for the samples that leave a mess.
+// The report's rows for the samples that leave a mess or cost reloading.
 fn blamed() -> List<Text> {
   run_command("report").stdout.lines()[8..].map(row => words(row).join(" "))
 }
@@ -433,7 +433,7 @@ test "a loaded file that's changed and kept isn't a mess, but is loaded again" w
 
     expect run_command("suite suite.json").stdout == "a: pass\nb: pass\n2 of 2 passed\n"
     expect read_file("logs/a.kept/alps/index") == "mine" and log_of("b") == pristine(["alps"])
-    expect loads() == "alps alps" and blamed().is_empty()
+    expect loads() == "alps alps" and blamed() == ["a 1 0 0 0 0 0 0 0:01:30 -"]
     expect words(run_command("report").stdout.lines()[3]).last() == "0:01:30"
   })
 }
