@@ -326,19 +326,20 @@ fn Past.reloading(self) -> Int {
 
 fn Past.mess(self) -> List<Text> { Harm.all.flat_map(harm => @guest.paths(harm)) }
 
-// `row` is the sample's line in the report, in words. A sample that was always tidy has none.
+// `row` is the sample's line in the report, in words. A sample that was always tidy, and cost no
+// reloading, has none.
 fn check_row(row: [Text], runs: [Past]) {
   messy = runs.filter(run => not run.mess().is_empty())
   abandoned = runs.count(run => run.is_abandoned)
-  if messy.is_empty() and abandoned == 0 {
+  reloading = runs.sum(run => run.reloading())
+  if messy.is_empty() and abandoned == 0 and reloading == 0 {
     expect row.is_empty()
     return
   }
 
   paths = Harm.all.map(harm => "{runs.sum(run => run.guest.paths(harm).size)}").join(" ")
-  reloading = clock(runs.sum(run => run.reloading()))
   expect row.size == 10
-  expect row[1..9].join(" ") == "{runs.size} {messy.size} {abandoned} 0 {paths} {reloading}"
+  expect row[1..9].join(" ") == "{runs.size} {messy.size} {abandoned} 0 {paths} {clock(reloading)}"
   expect if messy.last() is some(latest) { latest.mess().has(row[9]) } else { row[9] == "-" }
 }
 

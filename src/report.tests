@@ -59,3 +59,25 @@ test "a loss is shown as one" {
 test "any history can be reported" (entries: List<Entry>) {
   expect report_of(entries).format().starts_with("Runs")
 }
+
+// Reads a time such as 1:07:01 from a line of the report.
+fn seconds_in(line: Str) -> Int {
+  clock = line.words().first_where(word => word.has(':')) else panic("no time in {line}")
+  [hours, minutes, seconds] = clock.split(':').filter_map(part => part.to_int()) else panic("odd")
+  hours * 3600 + minutes * 60 + seconds
+}
+
+type Name = route | search | tiles
+data Drawn { id: u8, name: Name, exit_code: u8?, is_messy: Bool, reload_seconds: u32 }
+
+test "the Reloading column adds up to its total, whatever the runs did" (runs: List<Drawn>) {
+  entries = runs.map(run => Entry {
+    ..tidy(run.id, run.name.name, 0, 0),
+    exit_code: run.exit_code,
+    mess: Mess { added: if run.is_messy { 1 } else { 0 } },
+    reload_seconds: run.reload_seconds,
+  })
+
+  lines = report_of(entries).format().lines()
+  expect lines[8..].sum(row => seconds_in(row)) == seconds_in(lines[3])
+}
