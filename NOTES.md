@@ -3,9 +3,6 @@
 ## Open questions about the spec
 The spec is a short brief. These are the readings that the program follows.
 
-- **Is a loaded file a mess if a sample changes it and keeps it?** No, since it's a kept file. But its region is still reloaded, and that counts against the time saved.
-- **Is a file in `keep` a mess if it couldn't be kept?** Yes, since it isn't a kept file. So is a new folder that's empty, even if it was made for one. If a run is abandoned, all that it left counts, even what had been kept already.
-- **Does an `error` or `unfinished` sample remove its earlier kept files?** No. Nothing in NAME.kept is touched until the sample's processes have ended, so last night's files may still be there.
 - **Who declares a preparation cost, and how is a region loaded?** The pool's owner gives each region a shell command and two costs, for loading it and for removing it. A sandbox's cost for a run is the sum over what differs.
 - **Should a run end while children of its sample live on?** It waits for them, since the sandbox can't be checked before they're gone. It kills them only if asked to, or if the run itself is stopped or killed.
 - **Is an abandoned sandbox free?** Yes, once its borrower's processes are gone. It competes by what it's recorded to hold. If it wins, it's verified, and the choice is made again with what it really holds.
@@ -20,12 +17,13 @@ The spec is a short brief. These are the readings that the program follows.
 6. Cleaning a sandbox never changes anything outside it.
 7. The report blames a mess on the sample that made it, and counts each run once.
 8. A dead borrower's sandbox is neither cleaned nor lent while a process is still working in it.
-9. No link that an earlier sample made to a file in its own sandbox, if that was loaded with one name, lets an outside edit reach my sample, or my sample's write reach outside.
+9. No hard link that an earlier sample made to a file in its own sandbox, if that was loaded with one name, lets an outside edit reach my sample, or my sample's write reach outside.
 10. Each sample of a suite runs at most once and gets exactly one result, its own. It's `pass` only if it ran and exited with 0 in time.
 11. One sample's end, timeout or killing never stops another's processes.
 12. Every rule of the pool holds for a suite's samples as for separate runs, even beside other runs and suites.
 13. A kept file has exactly the bytes that its own sample left.
 14. A sample with no `keep` gets the same result, log and place in the report as if keeping didn't exist.
+15. The report's Reloading column adds up to its total for reloading after damage.
 
 ## Other rules that a user would notice
 - A pool belongs to one Unix account.
@@ -69,5 +67,8 @@ The spec is a short brief. These are the readings that the program follows.
 - A `keep` entry may have `.` parts and doubled slashes, which are ignored.
 - Only a regular file is kept, and no symbolic link is followed, in the sandbox or below the logs folder. The copy has the file's permissions, less the umask, and its owner can always read it.
 - Keeping removes nothing but the earlier file at each PATH. So one that's no longer in `keep` stays, and a folder where a file should go, or a file where a folder should, means that it can't be kept.
+- A loaded file that a sample changes and keeps isn't a mess. But its region is still reloaded, which counts against the time saved and gives the sample a row in the report.
+- A file in `keep` that couldn't be kept is a mess, and is erased. So is a new folder that's empty, even if it was made for one. If a run is abandoned, all that it left counts, even what had been kept already.
+- Nothing in NAME.kept is touched until the sample's processes have ended, so an `error` or `unfinished` sample may leave last night's files there.
 - A new folder that holds anything besides kept files counts as one added path, as any new folder does.
 - If the logs' disk is full, a sample's log may have no room to say that a file couldn't be kept. The earlier file is still removed.

@@ -113,6 +113,11 @@ fn SampleTotals.add(edit self, entry: Entry) {
   if entry.mess.example is some(path) { @latest_example = path }
 }
 
+// A run can cost a reload without leaving a mess, as when it changes a loaded file and keeps it.
+fn SampleTotals.needs_row(self) -> Bool {
+  @messy_runs > 0 or @abandoned_runs > 0 or @reload_seconds > 0
+}
+
 pub fn Report.format(self) -> Text { "{@format_times()}\n{@format_messes()}" }
 
 fn Report.format_times(self) -> Text {
@@ -130,7 +135,7 @@ fn Report.format_times(self) -> Text {
 // The costliest sample comes first.
 fn Report.format_messes(self) -> Text {
   var untidy = @samples.entry_list()
-  untidy.retain(sample => sample.value.messy_runs > 0 or sample.value.abandoned_runs > 0)
+  untidy.retain(sample => sample.value.needs_row())
   if untidy.is_empty() { return "No sample has left a mess.\n" }
   untidy.sort_by(sample => (-sample.value.reload_seconds, -sample.value.messy_runs, sample.key[..]))
 
