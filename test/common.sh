@@ -59,3 +59,15 @@ new_pool() {
   mkdir pool
   printf '{"sandboxes": %s, "regions": [%s]}\n' "$1" "${2-}" > pool/pool.json
 }
+
+# Writes suite.json. Each line of input is a sample's name, regions, timeout and shell line.
+write_suite() {
+  python3 -c '
+import json, sys
+samples = []
+for line in sys.stdin:
+    name, regions, timeout, script = [part.strip() for part in line.split("|", 3)]
+    samples.append({"name": name, "command": ["sh", "-c", script], "regions": regions.split()})
+    if timeout: samples[-1]["timeout_seconds"] = int(timeout)
+json.dump({"samples": samples}, sys.stdout)' > "${1-suite.json}"
+}

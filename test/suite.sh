@@ -4,18 +4,6 @@ set -e
 . "$(dirname "$0")/common.sh"
 export HERE="$PWD"
 
-# Writes suite.json. Each line of input is a sample's name, regions, timeout and shell line.
-write_suite() {
-  python3 -c '
-import json, sys
-samples = []
-for line in sys.stdin:
-    name, regions, timeout, script = [part.strip() for part in line.split("|", 3)]
-    samples.append({"name": name, "command": ["sh", "-c", script], "regions": regions.split()})
-    if timeout: samples[-1]["timeout_seconds"] = int(timeout)
-json.dump({"samples": samples}, sys.stdout)' > "${1-suite.json}"
-}
-
 is_gone() { ! grep -qs '^State:.[^Z]' "/proc/$(cat "$1")/status"; }
 
 echo "samples run in the order that saves most"
