@@ -24,6 +24,7 @@ The spec is a short brief. These are the readings that the program follows.
 13. A kept file has exactly the bytes that its own sample left.
 14. A sample with no `keep` gets the same result, log and place in the report as if keeping didn't exist.
 15. The report's Reloading column adds up to its total for reloading after damage.
+16. A log has all that its own sample wrote, in order.
 
 ## Other rules that a user would notice
 - A pool belongs to one Unix account.
@@ -72,3 +73,5 @@ The spec is a short brief. These are the readings that the program follows.
 - Nothing in NAME.kept is touched until the sample's processes have ended, so an `error` or `unfinished` sample may leave last night's files there.
 - A new folder that holds anything besides kept files counts as one added path, as any new folder does.
 - If the logs' disk is full, a sample's log may have no room to say that a file couldn't be kept. The earlier file is still removed.
+- Output that a log has no room for is dropped, and the sample's result stands. The log then says so, if there's room for that.
+- A log doesn't get what a service writes to a sample's output after the sample's own processes have ended.

@@ -6,7 +6,7 @@ import ./history { Run }
 import ./keeping { Wishes }
 import ./plan { Loaded, Plan }
 import ./pool { NoSandbox, Pool }
-import ./processes { CannotStart, Ending }
+import ./processes { CannotStart, Ending, Output }
 import ./sandbox { LoadFailed, Return, Sample, Sandbox }
 
 pub data Request {
@@ -78,7 +78,7 @@ pub fn run_sample<E>(pool: Pool, request: Request, tell: fn(Progress) fails E) -
   }
 
   // Nothing is loaded that the sandbox has already, either before the run or to repair it.
-  claim before Sandbox.prepare(sandbox, changes) {
+  claim before Sandbox.prepare(sandbox, changes, _) {
     every region in changes.load {
       every loaded in sandbox.record.regions {
         loaded.name != region.name or loaded.load != region.load
@@ -87,7 +87,7 @@ pub fn run_sample<E>(pool: Pool, request: Request, tell: fn(Progress) fails E) -
   }
 
   // Nor is anything removed that's wanted and up to date.
-  claim before Sandbox.prepare(_, changes) {
+  claim before Sandbox.prepare(_, changes, _) {
     every region in pool.config.regions {
       if request.regions.has(region.name) {
         every loaded in changes.remove { loaded.name != region.name or loaded.load != region.load }
@@ -106,7 +106,7 @@ pub fn run_sample<E>(pool: Pool, request: Request, tell: fn(Progress) fails E) -
     Sandbox.lend never called or request.keep is none or keeping.keep_files returned _
   }
 
-  claim before Sandbox.prepare(_, _) {
+  claim before Sandbox.prepare(_, _, _) {
     Sandbox.lend never called or request.keep is none or keeping.keep_files returned _
   }
 
@@ -125,7 +125,7 @@ pub fn run_sample<E>(pool: Pool, request: Request, tell: fn(Progress) fails E) -
   started = Clock.monotonic()
   changes = Plan.of(sandbox.record.regions, wanted)
   proof plan.plan_has_declared_cost(sandbox.record.regions, wanted, pool.config.regions)
-  prepare(edit sandbox, changes)
+  prepare(edit sandbox, changes, request.sample.output)
   prove every region in wanted {
     sandbox.record.regions.has(Loaded { name: region.name, load: region.load })
   }
@@ -152,7 +152,7 @@ pub fn run_sample<E>(pool: Pool, request: Request, tell: fn(Progress) fails E) -
   }
 
   // The sample's result stands even if this fails, and no later sample gets the damage.
-  take_back(edit sandbox, Return { ending, regions: wanted, kept }) catch e {
+  take_back(edit sandbox, Return { ending, regions: wanted, kept }, request.sample.output) catch e {
     Log.line("sandpool: couldn't repair sandbox {sandbox.number}: {e}")
   }
 
@@ -160,25 +160,25 @@ pub fn run_sample<E>(pool: Pool, request: Request, tell: fn(Progress) fails E) -
 }
 
 // After a load that fails, the sandbox is left fit to lend.
-fn prepare(edit sandbox: Sandbox, changes: Plan) {
+fn prepare(edit sandbox: Sandbox, changes: Plan, output: Output) {
   proved require sandbox.is_trusted
   claim if succeeds { sandbox.is_trusted }
 
-  sandbox.prepare(changes) catch LoadFailed(e) {
+  sandbox.prepare(changes, output) catch LoadFailed(e) {
     _ = sandbox.verify(none)
     sandbox.mark_clean()
     fail e
   }
 }
 
-fn take_back(edit sandbox: Sandbox, back: Return) {
+fn take_back(edit sandbox: Sandbox, back: Return, output: Output) {
   found = sandbox.verify(back)
   if not found.differences.is_empty() {
     Log.line("sandpool: repairing a mess: {found.differences}")
   }
 
   if not found.spoiled.is_empty() {
-    prepare(edit sandbox, Plan.of(sandbox.record.regions, back.regions))
+    prepare(edit sandbox, Plan.of(sandbox.record.regions, back.regions), output)
   }
 
   sandbox.mark_clean()

@@ -6,6 +6,7 @@ import net
 import system
 import tasks
 import unix
+import ./relay
 
 // Scripts redirect the low descriptors for their own use.
 const lock_descriptor = 100
@@ -16,12 +17,16 @@ pub const grace = 3s
 // How often to look whether a command has exited and left other processes behind.
 const watch_interval = 250ms
 
+// Whether a command gets this process's own output and errors, or one pipe for both.
+pub type Output = inherited | relayed
+
 pub data Launch {
   program: Text,
   arguments: List<Text>,
   folder: Path,
   variables: List<exec.Variable>,
   input: exec.Stdio,
+  output: Output = :inherited,
   linger: Duration,           // how long its processes may outlive it before they're stopped
   limit: Duration = forever,  // how long it and its processes may take
 }
@@ -71,12 +76,20 @@ pub fn run(launch: Launch, lock_path: Path) -> Ending {
   claim exec.start.calls.size <= 1
   claim if succeeds { watch(launch: launch) returned result }
 
+  match launch.output {
+    :inherited => run_tree(launch, lock_path, :inherit)
+    :relayed => relay.with_pipe(pipe => run_tree(launch, lock_path, pipe))
+  }
+}
+
+fn run_tree(launch: Launch, lock_path: Path, output: exec.Stdio) -> Ending {
   if Exec.adopt_orphans() is :failed(reason) { fail reason }
 
   // A shell may have given this process children of its own, as with `> >(tee log)`.
   var bystanders = adopted()
   started = Clock.monotonic()
-  ending = watch(start(launch, lock_path), launch, started, edit bystanders) catch Interrupted(e) {
+  child = start(launch, lock_path, output)
+  ending = watch(child, launch, started, edit bystanders) catch Interrupted(e) {
     as_cleanup(() => kill_adopted(bystanders))
     fail e
   }
@@ -183,7 +196,7 @@ fn stop(child: exec.Child) -> u8 {
 }
 
 // This process lets go of the lock on return, so that taking it again shows that the tree has.
-fn start(launch: Launch, lock_path: Path) -> exec.Child {
+fn start(launch: Launch, lock_path: Path, output: exec.Stdio) -> exec.Child {
   lock = io.lock(lock_path)
   inherited_lock = match Exec.from_file(lock.file, 0) {
     :ok(descriptor) => descriptor
@@ -192,8 +205,8 @@ fn start(launch: Launch, lock_path: Path) -> exec.Child {
 
   options = exec.Start {
     input: launch.input,
-    output: :inherit,
-    error: :inherit,
+    output,
+    error: output,
     extra_fds: [inherited_lock.id()],
     first_extra_fd: lock_descriptor,
     folder: launch.folder,

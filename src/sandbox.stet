@@ -12,7 +12,7 @@ import ./history { Entry, Mess, Run }
 import ./layout { Layout }
 import ./occupants { Census }
 import ./plan { Loaded, Plan }
-import ./processes { Ending, Launch }
+import ./processes { Ending, Launch, Output }
 import ./record { Record, State }
 
 pub unique type Sandbox {
@@ -104,7 +104,7 @@ LoadFailed is Shown {
 }
 
 // If a region fails to load, those that were loaded before it are kept, but have to be verified.
-pub fn Sandbox.prepare(edit self, changes: Plan) {
+pub fn Sandbox.prepare(edit self, changes: Plan, output: Output) {
   proved require @is_trusted
   claim if succeeds { @is_trusted }
   claim if succeeds {
@@ -127,7 +127,7 @@ pub fn Sandbox.prepare(edit self, changes: Plan) {
     any Sandbox.erase_unlisted(swept) returned _ { swept.record.regions == @record.regions }
   }
 
-  claim before Sandbox.load(_, region) { changes.load.has(region) }
+  claim before Sandbox.load(_, region, _) { changes.load.has(region) }
 
   // If this process dies partway, the next borrower can tell.
   claim before erase(_, _) {
@@ -152,7 +152,7 @@ pub fn Sandbox.prepare(edit self, changes: Plan) {
 
     invariant not @is_trusted or processes.run never called
 
-    @load(region)
+    @load(region, output)
   }
 
   if not @is_trusted { @verify_loading() }
@@ -163,7 +163,7 @@ pub fn Sandbox.prepare(edit self, changes: Plan) {
   }
 }
 
-fn Sandbox.load(edit self, region: Region) {
+fn Sandbox.load(edit self, region: Region, output: Output) {
   claim not @is_trusted
 
   // A region is only recorded once its command has succeeded, and its manifest has been saved.
@@ -183,6 +183,7 @@ fn Sandbox.load(edit self, region: Region) {
     folder: folder.any_links(),
     variables: [@pool_variable(), exec.Variable { name: "SANDPOOL_REGION", value: region.name }],
     input: :discard,
+    output,
     linger: forever,
   }
 
@@ -355,7 +356,8 @@ pub data Sample {
   arguments: List<Text>,
   linger: Duration,
   limit: Duration = forever,
-  suite_folder: Text? = none,  // the full path of the folder with its suite's file
+  output: Output = :inherited,  // which is its loaders' too
+  suite_folder: Text? = none,   // the full path of the folder with its suite's file
 }
 
 // Runs a sample here, and returns once all of its processes are gone.
@@ -397,6 +399,7 @@ pub fn Sandbox.lend(edit self, run: Run, sample: Sample) -> Ending {
     folder: @layout.sandbox(@number),
     variables,
     input,
+    output: sample.output,
     linger: sample.linger,
     limit: sample.limit,
   }

@@ -1,8 +1,8 @@
 // Each of a suite's samples is run by a worker, which is another sandpool process. So one sample's
 // orphans can't be taken for another's, and a long repair can't delay anyone's time limit.
 //
-// Its streams are those of an ordinary run whose output goes to a log. It reads its job from a
-// socket and writes its notices there, each as a line of JSON.
+// Its own output and errors go to the sample's log. It reads its job from a socket and writes its
+// notices there, each as a line of JSON.
 import exec
 import json { Json }
 import net
@@ -54,6 +54,7 @@ fn Job.request(self, logs: Path) -> Request {
     arguments: @sample.command[1..],
     linger: forever,
     limit: @sample.limit(@usual_limit),
+    output: :relayed,
     suite_folder: @suite_folder,
   }
 

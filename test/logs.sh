@@ -90,3 +90,10 @@ touch served
 expect_exit 0 wait "$suite"
 exec 3>&-
 expect_lines logs/client.log bye
+
+echo "nor does a log that's out of room, and it says what it lacks once it has some"
+write_suite <<'END'
+big | | | seq 300000; : > "$HERE/logs/big.log"
+END
+expect_exit 0 timeout 30 sh -c 'ulimit -f 400; exec "$PROGRAM" suite suite.json'
+expect_text logs/big.log 'sandpool: some output is missing from this log'
