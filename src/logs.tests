@@ -1,5 +1,8 @@
 // Suites that want the same logs folder, on a simulated machine.
-import server/scenarios { CommandResult, read_file, run_command, start_command, wait, write_file }
+import tasks
+import server/scenarios {
+  CommandResult, HostProcess, read_file, run_command, start_command, wait, write_file,
+}
 import ./main
 import ./world
 
@@ -28,5 +31,113 @@ test "a suite is refused while another has its logs folder and a sample's name" 
     write_file("B.cue", "")
     expect earlier.wait_for_exit(1m) == 0 and read_file("trace") == "B\n"
     expect read_file("logs/route.log") == "r B\n" and read_file("logs/route.kept/r") == "B"
+  })
+}
+
+type Name = route | search | tiles
+type Fate = stays | ends | is_stopped | is_killed
+
+table Spelling | option: Str          | folder: Str {
+  usual        | ""                   | "logs"
+  in_full      | "--logs /here/logs/" | "logs"
+  by_link      | "--logs latest"      | "logs"
+  elsewhere    | "--logs other"       | "other"
+}
+
+// Each suite has a pool of its own, and at least one sample.
+data Plan { name: Name, others: [Name?; 2], logs: Spelling }
+
+fn Plan.names(self) -> List<Str> {
+  Name.all.filter(name => name == @name or @others.has(name)).map(name => name.name)
+}
+
+fn Plan.clashes_with(self, other: Plan) -> Bool {
+  @logs.folder == other.logs.folder and @names().any(name => other.names().has(name))
+}
+
+// Returns the suite's command line.
+fn Plan.write(self, suite: Str) -> Text {
+  write_file("pool{suite}/pool.json", `{"sandboxes": 3, "regions": []}`)
+  write_suite(suite, @names())
+  "--pool pool{suite} suite {@logs.option} {suite}.json"
+}
+
+fn Plan.expect_outputs_of(self, suite: Str) {
+  for name in @names() {
+    expect read_file("{@logs.folder}/{name}.log") == "r {suite}\n"
+    expect read_file("{@logs.folder}/{name}.kept/r") == suite
+  }
+}
+
+fn with_linked_logs(scene: fn()) {
+  world.with_pool(main.main, () => {
+    write_file("home/earlier.log", "")
+    expect run_command("where link=logs link=latest", program: "sample").exit_code == 0
+    scene()
+  })
+}
+
+fn has_run(suite: Str) -> Bool { (read_file("trace") else "").lines().has(suite) }
+
+test "a suite runs unless a running one clashes with it, and its outputs are its own" (
+  plans: [(Plan, Fate); 4],
+) with scenarios {
+  with_linked_logs(() => {
+    var running = List<(Text, Plan, HostProcess)>()
+    for at, (plan, fate) in plans {
+      suite = "s{at}"
+      process = start_command(plan.write(suite))
+      wait(2s)
+      if running.any(((_, other, _)) => plan.clashes_with(other)) {
+        expect process.exit_code() == 125 and process.stdout() == "" and not has_run(suite)
+        continue
+      }
+
+      expect has_run(suite)
+      match fate {
+        :stays => running.push((suite, plan, process))
+        :ends => finish(suite, plan, process)
+        :is_stopped => process.signal(:term)
+        :is_killed => process.signal(:kill)
+      }
+
+      wait(1s)
+    }
+
+    for (suite, plan, process) in running { finish(suite, plan, process) }
+  })
+}
+
+fn finish(suite: Str, plan: Plan, process: HostProcess) {
+  write_file("{suite}.cue", "")
+  expect process.wait_for_exit(1m) == 0
+  plan.expect_outputs_of(suite)
+}
+
+test "of two that start together, one runs, even beside a third that's refused" with scenarios {
+  set_time_limit(300s)
+  with_linked_logs(() => {
+    _ = start_command(Plan { name: :tiles, others: [none, none], logs: :usual }.write("early"))
+    wait(2s)
+    plans = [
+      Plan { name: :route, others: [:search, none], logs: :usual },
+      Plan { name: :route, others: [:search, none], logs: :by_link },
+      Plan { name: :route, others: [:search, :tiles], logs: :in_full },
+    ]
+
+    commands = List.filled_by(3, at => plans[at].write("s{at}"))
+    (ended, _) = simulate(
+      only: [],
+      () => tasks.all(
+        () => tasks.map_index(3, at => run_command(commands[at]).exit_code),
+        () => {
+          _ = tasks.sleep(5s)
+          for at in 0..3 { write_file("s{at}.cue", "") }
+        },
+      ),
+    )
+
+    expect ended is [0, 125, 125] | [125, 0, 125]
+    plans[0].expect_outputs_of(if ended[0] == 0 { "s0" } else { "s1" })
   })
 }
