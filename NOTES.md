@@ -62,6 +62,7 @@ The spec is a short brief. These are the readings that the program follows.
 - A suite that finds nothing free speaks of each held sandbox once, on standard error and in the log of every sample that's waiting.
 - A suite waits however long another sandpool holds up the pool, and says so once in the waiting samples' logs.
 - A sample that loses the last free sandbox to another run goes back to waiting.
+- A suite has all of its samples' names in its logs folder until it ends, even those that have finished. If it can't make or lock .sandpool.lock there, it exits with 125.
 - A log is replaced when its sample is chosen, or when there's first something to say in it. So a suite that's stopped may leave the earlier logs of samples that it never reached.
 - A sample whose log can't be opened gets `error`, with the reason on standard error. One whose worker is killed, or stopped while the suite isn't, gets `error` too, with the reason in its log.
 - A sample that ended before its suite was stopped has a result if its sandbox had been inspected, even if the repair was cut short. `unfinished` is only printed at the end.

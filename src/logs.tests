@@ -1,4 +1,5 @@
 // Suites that want the same logs folder, on a simulated machine.
+import sim
 import tasks
 import server/scenarios {
   CommandResult, HostProcess, read_file, run_command, start_command, wait, write_file,
@@ -25,7 +26,7 @@ test "a suite is refused while another has its logs folder and a sample's name" 
     write_file("A.cue", "")
     expect run_command("suite A.json") == CommandResult {
       exit_code: 125,
-      stderr: "sandpool: another suite with a sample named route is using the folder \"logs\"\n",
+      stderr: "sandpool: another suite with a sample named route is using the folder logs\n",
     }
 
     write_file("B.cue", "")
@@ -38,9 +39,9 @@ type Name = route | search | tiles
 type Fate = stays | ends | is_stopped | is_killed
 
 table Spelling | option: Str          | folder: Str {
-  usual        | ""                   | "logs"
-  in_full      | "--logs /here/logs/" | "logs"
-  by_link      | "--logs latest"      | "logs"
+  usual        | ""                   | "home"
+  in_full      | "--logs /here/home/" | "home"
+  by_link      | "--logs latest"      | "home"
   elsewhere    | "--logs other"       | "other"
 }
 
@@ -69,6 +70,7 @@ fn Plan.expect_outputs_of(self, suite: Str) {
   }
 }
 
+// Both logs and latest lead to the folder home.
 fn with_linked_logs(scene: fn()) {
   world.with_pool(main.main, () => {
     write_file("home/earlier.log", "")
@@ -139,5 +141,34 @@ test "of two that start together, one runs, even beside a third that's refused" 
 
     expect ended is [0, 125, 125] | [125, 0, 125]
     plans[0].expect_outputs_of(if ended[0] == 0 { "s0" } else { "s1" })
+  })
+}
+
+test "wherever one is in starting, another that starts then isn't refused with it" with scenarios {
+  operation = each(1..=30)
+  is_doomed = each(false, true)
+  with_linked_logs(() => {
+    _ = start_command(Plan { name: :tiles, others: [none, none], logs: :usual }.write("early"))
+    wait(2s)
+    plan = Plan { name: :route, others: [:search, none], logs: :usual }
+    first = Plan { ..plan, others: [:search, if is_doomed { :tiles } else { none }] }.write("s0")
+    second = plan.write("s1")
+    (_, paused) = sim.pause_at_file_operation(
+      operation,
+      1m,
+      () => {
+        _ = start_command(first)
+        wait(5s)
+      },
+      _ => {
+        _ = start_command(second)
+        wait(1s)
+      },
+    )
+
+    // A suite has its answer by the last of these operations.
+    if is_doomed and operation == 30 { expect paused is none }
+    if paused is none { return }
+    expect has_run("s0") != has_run("s1") and not (is_doomed and has_run("s0"))
   })
 }

@@ -68,7 +68,7 @@ fn Suite.prepare(pool: Pool, request: Request) -> Suite {
     full_folder: io.real_path(request.folder),
     samples,
     stages: List.filled(listed.size, Stage.waiting),
-    logs: Logs.create(request.logs),
+    logs: Logs.reserve(request.logs, listed.map(sample => Text(sample.name))),
     crew: Crew.new(),
   }
 }

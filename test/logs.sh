@@ -97,3 +97,24 @@ big | | | seq 300000; : > "$HERE/logs/big.log"
 END
 expect_exit 0 timeout 30 sh -c 'ulimit -f 400; exec "$PROGRAM" suite suite.json'
 expect_text logs/big.log 'sandpool: some output is missing from this log'
+
+echo "of two large suites that start together with one name in common, one runs until it's killed"
+new_pool 2
+mkdir logs
+ln -s logs latest
+for name in a b; do
+  { echo 'route | | | touch "$HERE/started"; sleep 60'; seq 3000 | sed "s/.*/$name& | | | true/"; } |
+    write_suite "$name.json"
+done
+start() { ulimit -n 256; exec "$PROGRAM" suite --jobs 1 --logs "$2" "$1.json" 2> "$1.err"; }
+start a logs & suite=$!
+start b "$HERE/latest/" & suite="$suite $!"
+eventually test -e started
+eventually grep -qs 'another suite with a sample named route' a.err b.err
+echo 'other | | | true' | write_suite
+expect_exit 0 sandpool suite suite.json
+echo 'route | | | true' | write_suite
+expect_exit 125 sandpool suite suite.json
+kill -s KILL $suite 2> /dev/null || true
+wait
+expect_exit 0 sandpool suite suite.json
