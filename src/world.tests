@@ -100,6 +100,23 @@ fn put(operand: Str) {
   io.save(system.any_path(path), text, durable: false)
 }
 
+fn two_paths(operand: Str) -> (Path, Path) {
+  (first, some(second)) = operand.cut(':') else panic("no second path")
+  (system.any_path(first), system.any_path(second))
+}
+
+// Makes a link that's given as LINK:TARGET, in place of any earlier one.
+fn point(operand: Str) {
+  (link, target) = two_paths(operand)
+  io.remove(link)
+  file_details.make_symlink(target, link)
+}
+
+fn move(operand: Str) {
+  (from, to) = two_paths(operand)
+  io.rename(from, to)
+}
+
 fn sample() -> u8 { perform(Env.args().map(step => "{step}")) }
 
 // Follows steps such as sleep=5 or exit=3, and returns the exit code.
@@ -115,6 +132,8 @@ fn perform(steps: [Text]) -> u8 {
       ("remove", some(path)) => io.remove_tree(system.any_path(path), durable: false)
       ("forbid", some(path)) => file_details.chmod(system.any_path(path), 0)
       ("link", some(path)) => file_details.make_symlink("/here/home", system.any_path(path))
+      ("point", some(link)) => point(link)
+      ("move", some(paths)) => move(paths)
       ("sleep", some(seconds)) => _ = tasks.sleep(1s * (seconds.to_int() else panic("no number")))
       ("await", some(path)) => await_file(system.any_path(path))
       ("hold", some(path)) => hold_for_a_minute(system.any_path(path))
