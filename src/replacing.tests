@@ -1,5 +1,7 @@
 // Pools that are replaced while they're in use, on a simulated machine.
-import server/scenarios { read_file, run_command, start_command, wait, write_file }
+import io
+import sim
+import server/scenarios { main_host, read_file, run_command, start_command, wait, write_file }
 import ./main
 import ./world { pool_json }
 
@@ -58,5 +60,60 @@ test "nor does a run clean that pool's idle sandbox, or go in its report" with s
     expect run_command("status").stdout.lines()[1] == "1        free   oslo"
     expect run_command("report") == report
     expect run.exit_code() == 125 and run.stderr() == replaced
+  })
+}
+
+// `top` is where the pool b is afterward, or where the pool's path leads if there's none.
+table Swap         | steps: Str              | top: Str {
+  link_is_switched | "point=pool:/here/b"    | "b"
+  pool_is_moved    | "move=a:moved move=b:a" | "a"
+  pool_is_remade   | "remove=a move=b:a"     | "a"
+  pool_is_gone     | "move=a:moved"          | "a"
+}
+
+// All of a folder's names and contents, apart from empty files, such as locks.
+fn contents_of(top: Str) -> List<Text> {
+  main_host().run_function(() => {
+    if not io.exists("./{top}") { return [] }
+    io.walk("./{top}", _ => true).filter_map(entry => {
+      if entry.stat.kind is :folder { return "{entry.name}/" }
+      if entry.stat.size == 0 { none } else { "{entry.name} {io.read(entry.path).utf8_lossy()}" }
+    })
+  })
+}
+
+const most_operations = 700
+
+test "whenever its pool is replaced, a suite neither changes nor keeps from what's there now"
+    with scenarios {
+  set_time_limit(300s)
+  operation = each(15..=most_operations)  // By then it has begun, in the pool a.
+  swap = each(Swap.all)
+  with_two_pools(() => {
+    // Nearly anything that's done to this borrower's sandbox would show.
+    _ = start_command("--pool b run -r alps sample put=route.txt:new put=alps/index:new sleep=999")
+    wait(3s)
+    write_suite("old", "put=route.txt:old put=alps/index:old")
+    suite = start_command("suite old.json")
+    (code, before) = sim.pause_at_file_operation(
+      operation,
+      1m,
+      () => suite.wait_for_exit(1m),
+      _ => {
+        shell(swap.steps)
+        contents_of(swap.top)
+      },
+    )
+
+    expect before is none or operation < most_operations
+    expect before is none or before == contents_of(swap.top)
+    expect code is some(0 | 1 | 125)
+    kept = read_file("logs/old.kept/route.txt")
+    expect kept == "old" or (kept is none and not suite.stdout().contains("old: pass"))
+    for line in suite.stdout().lines() {
+      if line.strip_suffix(": error") is some(name) {
+        expect (read_file("logs/{name}.log") else "").contains("sandpool: ")
+      }
+    }
   })
 }
