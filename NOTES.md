@@ -25,6 +25,7 @@ The spec is a short brief. These are the readings that the program follows.
 14. A sample with no `keep` gets the same result, log and place in the report as if keeping didn't exist.
 15. The report's Reloading column adds up to its total for reloading after damage.
 16. A log has all that its own sample wrote, in order.
+17. sandpool never keeps from or cleans a sandbox that someone else has borrowed.
 
 ## Other rules that a user would notice
 - A pool belongs to one Unix account.

@@ -21,9 +21,16 @@ spec fn is_whole(checked: Differences?) -> Bool {
   checked is some(found) and found.changed.is_empty() and found.missing.is_empty()
 }
 
-// A sample may even have removed or replaced the sandbox's own folder, so that's put back first.
-// The files in `kept` aren't a mess, but are strays or spoil their regions like any others.
-pub fn inspect(layout: Layout, number: Int, regions: [Loaded], kept: Set<Text> = Set()) -> Damage {
+// A sample may even have removed or replaced the sandbox's own folder, so that's put back first, in
+// `parent`. The files in `kept` aren't a mess, but are strays or spoil their regions like any
+// others.
+pub fn inspect(
+  layout: Layout,
+  parent: io.Folder,
+  number: Int,
+  regions: [Loaded],
+  kept: Set<Text> = Set(),
+) -> Damage {
   // Every region is checked, and so is what's beside them.
   claim if succeeds {
     every loaded in regions {
@@ -75,7 +82,6 @@ pub fn inspect(layout: Layout, number: Int, regions: [Loaded], kept: Set<Text> =
   }
 
   var damage = Damage {}
-  parent = io.Folder.open_or_create(layout.sandboxes())
   if restore_folder(parent, "{number}") { damage.differences.changed.push(".") }
 
   sandbox = parent.subfolder("{number}")

@@ -79,12 +79,12 @@ test "an older manifest still vouches for its region, and still shows damage" {
   Fs.files["pool/state/1.manifests/alps"] = saved
 
   regions = [Loaded { name: "alps", load: "fetch" }]
-  expect inspect(layout, 1, regions) == Damage {}
+  expect inspect(layout, io.Folder.open_to_edit(layout.sandboxes()), 1, regions) == Damage {}
 
   sandbox.save("alps/index", "2\n")
   sandbox.remove("alps/p")
   sandbox.save("alps/p", "")
-  expect inspect(layout, 1, regions).differences
+  expect inspect(layout, io.Folder.open_to_edit(layout.sandboxes()), 1, regions).differences
     == Differences { changed: ["alps/index", "alps/p"] }
 }
 
@@ -108,7 +108,7 @@ test "a new name is a mess unless all that's at or below it is kept" (drawn: [Le
     if drawn[at] is :kept { kept.add(path) } else { messy.add(path.cut('/').0) }
   }
 
-  found = inspect(layout, 1, [], kept)
+  found = inspect(layout, io.Folder.open_to_edit(layout.sandboxes()), 1, [], kept)
   expect found.differences == Differences { added: messy.keys().sorted() }
   expect found.strays == sandbox.list_names()
 }
@@ -117,5 +117,7 @@ test "a new folder that can't be listed is a mess" {
   layout = Layout { top: "pool" }
   Fs.files["pool/sandboxes/1/out/map"] = []
   Fs.denied = ["pool/sandboxes/1/out"]
-  expect inspect(layout, 1, [], Set.of([Text("out/map")])).differences.added == ["out"]
+  expect inspect(layout, io.Folder.open_to_edit(layout.sandboxes()), 1, [], Set.of([
+    Text("out/map"),
+  ])).differences.added == ["out"]
 }

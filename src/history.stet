@@ -39,7 +39,12 @@ pub data Entry {
 
 pub Entry is Json { is_saved = true }
 
-pub fn Entry.append_to(self, file: Path) { io.append_lines(file, "{json.encode(self)}\n") }
+pub fn Entry.append_to(self, edit history: io.Appender) {
+  // A crash may have left part of a line.
+  is_torn = history.size > 0 and history.file.read_exact(history.size - 1, 1) != ['\n']
+  history.add("{if is_torn { "\n" } else { "" }}{json.encode(self)}\n")
+  history.sync()
+}
 
 // Passes on each entry, and returns the number of lines that aren't one, as a crash can leave.
 pub fn read(file: Path, handle: fn(Entry)) -> Int {

@@ -1,4 +1,7 @@
 import system { FakeDisk, FakeLog }
+import ./identity { Identity }
+import ./layout { Layout }
+import ./occupants { Census }
 
 with Fs, Disk, FileInfo, FileControl = FakeDisk.new(), Log = FakeLog.new()
 
@@ -16,7 +19,11 @@ fn sandbox_with(paths: [Str]) -> io.Folder {
 }
 
 fn keep(paths: List<Text>) {
-  _ = keep_files(places, 1, Wishes { sample: "a", paths, logs: "logs" })
+  io.make_folders(places.state())
+  pool = Identity.of(io.Folder.open_to_read(places.top))
+  var census = Census.new()
+  :free(borrowed) = Sandbox.try_lock(places, pool, 1, edit census) else panic("nobody has it")
+  _ = keep_files(borrowed, Wishes { sample: "a", paths, logs: "logs" })
 }
 
 fn kept_files() -> io.Folder { io.Folder.open_or_create("logs/a.kept") }

@@ -7,7 +7,10 @@ import tasks
 import ./damage { Damage }
 import ./erasing
 import ./history
+import ./identity { Lost }
+import ./keeping
 import ./loan
+import ./logs { Logs }
 import ./pool { Pool }
 import ./processes
 import ./report { Report }
@@ -72,6 +75,19 @@ claim never uses erasing.erase except [Sandbox.verify, Sandbox.erase_unlisted]
 claim never uses io.Folder.remove_tree except [erasing.erase]
 claim never uses io.remove_tree
 
+// Nor can it change a pool just by a path, which may have come to lead to another.
+claim never uses io.save
+claim never uses io.append_lines except [Logs.add]
+claim never uses io.make_folders except [Logs.reserve, keeping.keep_file, keeping.remove_earlier]
+
+claim never uses io.Folder.open_to_edit except [
+  Sandbox.open_in_pool,
+  Pool.open,
+  io.sync_tree,
+  keeping.keep_file,
+  keeping.remove_earlier,
+]
+
 claim never uses Exec.spawn except [Sandbox.lend, Sandbox.load, processes.start_copy]
 claim never uses Exec.replace
 claim never uses programs except [Sandbox.lend, Sandbox.load, processes.socket_to_parent, suite.run]
@@ -112,7 +128,7 @@ fn verify_all(opened: Pool) -> u8 {
   var exit_code: u8 = 0
   for number in 1..=opened.config.sandboxes {
     found = opened.verify(number) catch e {
-      if tasks.is_canceled() { fail e }
+      if tasks.is_canceled() or e is Lost(_) { fail e }
       exit_code = io.report(own_failure, "sandpool: sandbox {number} can't be repaired: {e}")
       continue
     }
@@ -137,7 +153,8 @@ fn perform(top: Path, action: Action) -> u8 {
     }
     :suite(file, options) => {
       opened = Pool.open(top)
-      return suite.run(opened, options.request(file, opened.config.sandboxes))
+      request = options.request(file, opened.config.sandboxes)
+      return suite.run(opened, request)
     }
     :status => io.with_stdout(add => add(status.format(Pool.open(top).look())))
     :report => print_report(Pool.open(top))

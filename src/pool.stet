@@ -5,6 +5,7 @@ import system
 import tasks
 import ./config { BadFile, Config, Region }
 import ./damage { Damage }
+import ./identity { Identity, Lost }
 import ./layout { Layout }
 import ./occupants { Census }
 import ./plan { Offer, Plan }
@@ -14,24 +15,27 @@ import ./sandbox { Attempt, Sandbox }
 
 pub type Pool {
   pub readonly layout: Layout,
+  pub readonly identity: Identity,
   pub readonly config: Config,
-  suite_pid: Int?,  // the process that this one is a worker for
+  suite_pid: Int?,             // the process that this one is a worker for
+  held: List<io.Folder> = [],  // kept open, so that no other folder can come to have that identity
 }
 
 pub fn Pool.open(top: Path) -> Pool {
-  file = Layout { top }.config()
+  layout = Layout { top }
+  file = layout.config()
+  folder = io.Folder.open_to_edit(top) catch e { fail io.error(file, e.reason) }
   declared = config.parse(io.read(file)) catch json.Error(cause) {
     fail BadFile { file: file.display(), cause }
   }
 
-  Pool.of(top, declared, suite_pid: none)
+  if not folder.exists("state") { folder.make_folders("state") }
+  Pool { layout, identity: Identity.of(folder), config: declared, suite_pid: none, held: [folder] }
 }
 
-// For a pool whose pool.json has been read already.
-pub fn Pool.of(top: Path, declared: Config, suite_pid: Int?) -> Pool {
-  layout = Layout { top }
-  io.make_folders(layout.state())
-  Pool { layout, config: declared, suite_pid }
+// For a worker, whose suite has the pool open.
+pub fn Pool.of_suite(top: Path, identity: Identity, declared: Config, suite_pid: Int) -> Pool {
+  Pool { layout: Layout { top }, identity, config: declared, suite_pid }
 }
 
 pub data Sighting {
@@ -47,7 +51,7 @@ pub fn Pool.look(self, patience: Duration = forever) -> List<Sighting> {
   _survey = @lock_survey(patience)
   var seen = List<Sighting>(), census = Census.new(@suite_pid)
   for number in 1..=@config.sandboxes {
-    seen.push(match Sandbox.try_lock(@layout, number, edit census) {
+    seen.push(match Sandbox.try_lock(@layout, @identity, number, edit census) {
       :free(free) => Sighting {
         number,
         is_free: true,
@@ -67,6 +71,7 @@ pub fn Pool.look(self, patience: Duration = forever) -> List<Sighting> {
 }
 
 fn Pool.lock_survey(self, patience: Duration) -> io.Lock {
+  @identity.confirm(@layout)
   io.lock(@layout.survey_lock(), patience) catch io.Error { reason: :busy, .. } {
     fail NoSandbox.held_up
   }
@@ -135,6 +140,7 @@ pub fn Pool.borrow<E>(
     Log.line("sandpool: verifying sandbox {chosen.number}, which wasn't left clean")
     _ = recover(edit chosen) catch e {
       if tasks.is_canceled() { fail Interrupted {} }
+      if e is Lost(lost) { fail lost }
       Log.line("sandpool: passing over sandbox {chosen.number}, which can't be repaired: {e}")
       unusable.add(chosen.number)
       passed_over(chosen.number)
@@ -183,9 +189,9 @@ pub fn Pool.verify(self, number: Int) -> Damage? {
 }
 
 fn Pool.try_lock(self, number: Int) -> Attempt {
-  _survey = io.lock(@layout.survey_lock())
+  _survey = @lock_survey(forever)
   var census = Census.new(@suite_pid)
-  Sandbox.try_lock(@layout, number, edit census)
+  Sandbox.try_lock(@layout, @identity, number, edit census)
 }
 
 spec fn Pool.cost(self, free: Sandbox, wanted: [Region]) -> Int {
@@ -201,23 +207,23 @@ fn Pool.lock_cheapest(
   patience: Duration,
   edit holders: Holders,
 ) -> Sandbox? {
-  claim before Sandbox.try_lock(_, _, _) { io.lock(@layout.survey_lock()) returned _ }
+  claim before Sandbox.try_lock(_, _, _, _) { io.lock(@layout.survey_lock()) returned _ }
 
   // Every sandbox is tried, and the result is one that was found free.
   claim if succeeds {
     every number in 1..=@config.sandboxes {
-      skipped.has(number) or Sandbox.try_lock(@layout, number, _) returned _
+      skipped.has(number) or Sandbox.try_lock(@layout, @identity, number, _) returned _
     }
   }
 
   claim if succeeds and result is some(chosen) {
     1 <= chosen.number <= @config.sandboxes
-      and any Sandbox.try_lock(_, _, _) returned :free(free) { identical(free, chosen) }
+      and any Sandbox.try_lock(_, _, _, _) returned :free(free) { identical(free, chosen) }
   }
 
   // None that was found free is cheaper.
   claim if succeeds {
-    every Sandbox.try_lock(_, _, _) returned tried {
+    every Sandbox.try_lock(_, _, _, _) returned tried {
       if tried is :free(free) {
         result is some(chosen) and @cost(chosen, wanted) <= @cost(free, wanted)
       }
@@ -229,14 +235,14 @@ fn Pool.lock_cheapest(
   var best: Candidate? = none, census = Census.new(@suite_pid)
   for number in 1..=@config.sandboxes {
     invariant if best is some(leader) { leader.offer.seconds == @cost(leader.sandbox, wanted) }
-    invariant every Sandbox.try_lock(_, _, _) returned tried {
+    invariant every Sandbox.try_lock(_, _, _, _) returned tried {
       if tried is :free(found) {
         best is some(leader) and leader.offer.seconds <= @cost(found, wanted)
       }
     }
 
     if skipped.has(number) { continue }
-    free = match Sandbox.try_lock(@layout, number, edit census) {
+    free = match Sandbox.try_lock(@layout, @identity, number, edit census) {
       :free(locked) => locked
       :busy(pids) => {
         if not pids.is_empty() { holders[number] = pids }

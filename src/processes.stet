@@ -59,36 +59,47 @@ pub fn CannotStart.exit_code(self) -> u8 {
 
 // Returns once all of the command's processes are gone.
 //
-// The command runs as a tree, whose supervisor holds the lock at `lock_path` until every descendant
-// has ended, even one that closed its descriptors or began a new session. If this program is
-// killed, the supervisor kills them all first. The descendants inherit the lock too, in case it's
-// the supervisor that's killed.
-pub fn run(launch: Launch, lock_path: Path) -> Ending {
+// The command runs as a tree, whose supervisor holds the lock `lock_name` in `locks` until every
+// descendant has ended, even one that closed its descriptors or began a new session. If this
+// program is killed, the supervisor kills them all first. The descendants inherit the lock too, in
+// case it's the supervisor that's killed.
+pub fn run(launch: Launch, locks: io.Folder, lock_name: Str) -> Ending {
   // The lock is taken before the command starts, and again once its processes have let go of it.
+  claim before io.File.lock(file, _, shared) {
+    not shared and any io.Folder.open_to_write(folder, name, _, _, _) returned opened {
+      identical(folder, locks) and name == lock_name and identical(opened, file)
+    }
+  }
+
   claim before exec.start(_, options) {
-    io.lock(lock_path) returned _ and options.group is :tree(_) and options.folder == launch.folder
+    io.File.lock returned _ and options.group is :tree(_) and options.folder == launch.folder
   }
 
   claim if succeeds {
-    after watch returned _ { io.lock(lock_path) returned _ }
+    after watch returned _ { io.File.lock returned _ }
   }
 
   claim exec.start.calls.size <= 1
   claim if succeeds { watch(launch: launch) returned result }
 
   match launch.output {
-    :inherited => run_tree(launch, lock_path, :inherit)
-    :relayed => relay.with_pipe(pipe => run_tree(launch, lock_path, pipe))
+    :inherited => run_tree(launch, locks, lock_name, :inherit)
+    :relayed => relay.with_pipe(pipe => run_tree(launch, locks, lock_name, pipe))
   }
 }
 
-fn run_tree(launch: Launch, lock_path: Path, output: exec.Stdio) -> Ending {
+fn run_tree(launch: Launch, locks: io.Folder, lock_name: Str, output: exec.Stdio) -> Ending {
   if Exec.adopt_orphans() is :failed(reason) { fail reason }
 
   // A shell may have given this process children of its own, as with `> >(tee log)`.
   var bystanders = adopted()
+
+  // By the end, the lock may have lost its name.
+  lock = locks.open_to_write(lock_name, mode: 0o600, durable: false)
+  same_lock = locks.open_to_write(lock_name, create: false, durable: false)
+
   started = Clock.monotonic()
-  child = start(launch, lock_path, output)
+  child = start(launch, lock, output)
   ending = watch(child, launch, started, edit bystanders) catch Interrupted(e) {
     as_cleanup(() => kill_adopted(bystanders))
     fail e
@@ -99,7 +110,7 @@ fn run_tree(launch: Launch, lock_path: Path, output: exec.Stdio) -> Ending {
   was_killed = ending.exit_code == unix.SignalKind.kill.exit_code()
   if was_killed or ending.left_processes or ending.is_late { kill_adopted(bystanders) }
 
-  _all_gone = io.lock(lock_path)
+  same_lock.lock()
   ending
 }
 
@@ -196,11 +207,11 @@ fn stop(child: exec.Child) -> u8 {
 }
 
 // This process lets go of the lock on return, so that taking it again shows that the tree has.
-fn start(launch: Launch, lock_path: Path, output: exec.Stdio) -> exec.Child {
-  lock = io.lock(lock_path)
-  inherited_lock = match Exec.from_file(lock.file, 0) {
+fn start(launch: Launch, take lock: io.File, output: exec.Stdio) -> exec.Child {
+  lock.lock()
+  inherited_lock = match Exec.from_file(lock.handle, 0) {
     :ok(descriptor) => descriptor
-    :failed(reason) => fail io.error(lock_path, reason)
+    :failed(reason) => fail lock.error(reason)
   }
 
   options = exec.Start {

@@ -44,9 +44,12 @@ fn run_and_lose_a_process(loss: Loss) {
 
 fn follow(launch: Launch, loss: Loss) {
   if loss is :supervisor_killed_while_stopping {
-    expect tasks.limit_waits(9s, () => run(launch, "lock")) fails Interrupted {}
+    expect tasks.limit_waits(
+      9s,
+      () => run(launch, io.Folder.open_to_edit("."), "lock"),
+    ) fails Interrupted {}
   } else {
-    _ = run(launch, "lock")
+    _ = run(launch, io.Folder.open_to_edit("."), "lock")
   }
 }
 
@@ -70,7 +73,7 @@ test "a process that's adopted while the tree is whole is someone else's, and is
 fn run_for(needed: Duration, ignores_signals: Bool) -> (Ending, Duration) {
   Exec.register("sample", Script { steps: [:sleep(needed)], ignores_signals })
   started = Clock.monotonic()
-  ending = run(launch_with(10s), "lock")
+  ending = run(launch_with(10s), io.Folder.open_to_edit("."), "lock")
   (ending, Clock.monotonic() - started)
 }
 

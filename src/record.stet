@@ -2,6 +2,7 @@
 import io
 import json { Json }
 import ./history { Run }
+import ./layout
 import ./plan { Loaded }
 
 // A state other than `clean` is saved before the contents can change. So whoever locks a sandbox
@@ -32,4 +33,6 @@ pub fn read(file: Path) -> Record {
   }
 }
 
-pub fn Record.save(self, file: Path) { io.save(file, json.encode(self)) }
+pub fn Record.save(self, state_folder: io.Folder, number: Int) {
+  state_folder.save(layout.record_name(number), json.encode(self))
+}

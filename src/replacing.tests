@@ -63,6 +63,45 @@ test "nor does a run clean that pool's idle sandbox, or go in its report" with s
   })
 }
 
+test "if a loader replaces the pool, nothing else is run" with scenarios {
+  is_repair = each(false, true)
+  with_two_pools(() => {
+    config = read_file("a/pool.json") else ""
+    write_file("a/pool.json", config.replace("fetch", "fetch point=/here/pool:/here/b"))
+    if is_repair {
+      expect run_command("--pool a run -r alps sample").exit_code == 0
+      shell("point=pool:/here/a")
+    }
+
+    result = run_command("run -r alps sample trace=old remove=alps/index")
+    expect result.exit_code == 125 and result.stderr.ends_with(replaced)
+    expect (read_file("trace") is none) != is_repair and contents_of("b").size == 1
+    expect run_command("--pool a status").stdout.contains("abandoned")
+  })
+}
+
+test "a run that's waiting doesn't go over to the new pool" with scenarios {
+  with_two_pools(() => {
+    _ = start_command("run sample sleep=60")
+    wait(1s)
+    waiter = start_command("run sample where")
+    wait(1s)
+    shell("point=pool:/here/b")
+    expect waiter.wait_for_exit(1s) == 125 and waiter.stdout() == "" and waiter.stderr() == replaced
+  })
+}
+
+test "nor is a run recorded that was waiting to write the history" with scenarios {
+  with_two_pools(() => {
+    _ = start_command("where hold=a/history.jsonl", program: "sample")
+    run = start_command("run sample write=out")
+    wait(10s)
+    shell("point=pool:/here/b")
+    expect run.wait_for_exit(2m) == 125 and read_file("a/sandboxes/1/out") == "junk"
+    for name in ["a", "b"] { expect (read_file("{name}/history.jsonl") else "") == "" }
+  })
+}
+
 // `top` is where the pool b is afterward, or where the pool's path leads if there's none.
 table Swap         | steps: Str              | top: Str {
   link_is_switched | "point=pool:/here/b"    | "b"
@@ -71,27 +110,29 @@ table Swap         | steps: Str              | top: Str {
   pool_is_gone     | "move=a:moved"          | "a"
 }
 
-// All of a folder's names and contents, apart from empty files, such as locks.
+// All that's in a pool, apart from empty files, such as locks. It has only the names of the files
+// in a sandbox, since a simulated loader or sample follows the pool's path to wherever that leads.
 fn contents_of(top: Str) -> List<Text> {
   main_host().run_function(() => {
     if not io.exists("./{top}") { return [] }
     io.walk("./{top}", _ => true).filter_map(entry => {
       if entry.stat.kind is :folder { return "{entry.name}/" }
+      if entry.name.starts_with("sandboxes/") { return entry.name }
       if entry.stat.size == 0 { none } else { "{entry.name} {io.read(entry.path).utf8_lossy()}" }
     })
   })
 }
 
-const most_operations = 700
+const most_operations = 1000
 
 test "whenever its pool is replaced, a suite neither changes nor keeps from what's there now"
     with scenarios {
-  set_time_limit(300s)
+  set_time_limit(600s)
   operation = each(15..=most_operations)  // By then it has begun, in the pool a.
   swap = each(Swap.all)
   with_two_pools(() => {
-    // Nearly anything that's done to this borrower's sandbox would show.
-    _ = start_command("--pool b run -r alps sample put=route.txt:new put=alps/index:new sleep=999")
+    // Any cleaning of this borrower's sandbox would show.
+    _ = start_command("--pool b run -r alps sample put=route.txt:new write=alps/extra sleep=999")
     wait(3s)
     write_suite("old", "put=route.txt:old put=alps/index:old")
     suite = start_command("suite old.json")
@@ -106,7 +147,7 @@ test "whenever its pool is replaced, a suite neither changes nor keeps from what
     )
 
     expect before is none or operation < most_operations
-    expect before is none or before == contents_of(swap.top)
+    if before is some(contents) { expect contents_of(swap.top) == contents }
     expect code is some(0 | 1 | 125)
     kept = read_file("logs/old.kept/route.txt")
     expect kept == "old" or (kept is none and not suite.stdout().contains("old: pass"))

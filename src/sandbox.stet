@@ -9,6 +9,7 @@ import ./contents
 import ./damage { Damage }
 import ./erasing { erase }
 import ./history { Entry, Mess, Run }
+import ./identity { Identity, Lost }
 import ./layout { Layout }
 import ./occupants { Census }
 import ./plan { Loaded, Plan }
@@ -16,7 +17,8 @@ import ./processes { Ending, Launch, Output }
 import ./record { Record, State }
 
 pub unique type Sandbox {
-  layout: Layout,
+  pub readonly layout: Layout,
+  pool: Identity,
   lock: io.Lock,
   pub readonly number: Int,
   pub readonly record: Record,
@@ -31,7 +33,12 @@ pub type Attempt = free(Sandbox) | busy(pids: List<Int>)
 
 // A sandbox is busy if it has a borrower, or if its last one died and a process still holds the
 // inherited lock or is working in it.
-pub fn Sandbox.try_lock(layout: Layout, number: Int, edit census: Census) -> Attempt {
+pub fn Sandbox.try_lock(
+  layout: Layout,
+  pool: Identity,
+  number: Int,
+  edit census: Census,
+) -> Attempt {
   // The record is this sandbox's own, and is read only once both of its locks have been taken.
   claim before record.read(file) {
     file == layout.record(number)
@@ -41,6 +48,7 @@ pub fn Sandbox.try_lock(layout: Layout, number: Int, edit census: Census) -> Att
 
   claim if succeeds and result is :free(locked) {
     locked.layout == layout
+      and locked.pool == pool
       and locked.number == number
       and last record.read returned saved
       and saved == locked.record
@@ -85,11 +93,51 @@ pub fn Sandbox.try_lock(layout: Layout, number: Int, edit census: Census) -> Att
   }
 
   is_trusted = saved.state is :clean and damage.has_just_these(layout, number, saved.regions)
-  :free(Sandbox { layout, lock, number, record: saved, is_trusted })
+  :free(Sandbox { layout, pool, lock, number, record: saved, is_trusted })
 }
 
 fn lock_if_free(path: Path) -> io.Lock? {
   io.lock(path, 0s) catch io.Error { reason: :busy, .. } { none }
+}
+
+// Fails with Lost unless the sandbox's paths still lead to the one that was locked.
+pub fn Sandbox.confirm(self) {
+  claim if succeeds { Identity.confirm(@pool, @layout) returned _ }
+
+  @pool.confirm(@layout)
+}
+
+// For after a failure, which losing the sandbox would explain.
+pub fn Sandbox.fail_if_lost(self) {
+  @confirm() catch io.Error(_) {}
+}
+
+// Every change is made through a folder that was opened here. So it reaches no other pool, however
+// soon afterward the path leads to one.
+fn Sandbox.open_in_pool(self, path: Path) -> io.Folder {
+  claim if succeeds {
+    after io.Folder.open_to_edit(_) returned _ { Sandbox.confirm returned _ }
+  }
+
+  folder = io.Folder.open_to_edit(path) catch e {
+    @fail_if_lost()
+    fail e
+  }
+
+  @confirm()
+  folder
+}
+
+// Opens the folder that holds the sandboxes, and makes it if need be.
+pub fn Sandbox.open_parent(self) -> io.Folder {
+  claim if succeeds {
+    any Sandbox.open_in_pool(_, path) returned folder {
+      path == @layout.sandboxes() and identical(folder, result)
+    }
+  }
+
+  if not io.exists(@layout.sandboxes()) { @open_in_pool(@layout.top).make_folders("sandboxes") }
+  @open_in_pool(@layout.sandboxes())
 }
 
 pub type LoadFailed = exited(region: Text, exit_code: u8) | spoiled(region: Text)
@@ -108,7 +156,7 @@ pub fn Sandbox.prepare(edit self, changes: Plan, output: Output) {
   proved require @is_trusted
   claim if succeeds { @is_trusted }
   claim if succeeds {
-    after processes.run(_, _) returned _ { Sandbox.verify returned _ }
+    after processes.run(_, _, _) returned _ { Sandbox.verify returned _ }
   }
 
   // The record ends up with the regions that were kept and those that were loaded, and no other.
@@ -131,21 +179,21 @@ pub fn Sandbox.prepare(edit self, changes: Plan, output: Output) {
 
   // If this process dies partway, the next borrower can tell.
   claim before erase(_, _) {
-    last Record.save(saved, _) returned _ and saved.state is :changing
+    last Record.save(saved, _, _) returned _ and saved.state is :changing
   }
 
-  claim before processes.run(_, _) {
-    last Record.save(saved, _) returned _ and saved.state is :changing
+  claim before processes.run(_, _, _) {
+    last Record.save(saved, _, _) returned _ and saved.state is :changing
   }
 
-  _ = damage.restore_folder(io.Folder.open_or_create(@layout.sandboxes()), "{@number}")
+  _ = damage.restore_folder(@open_parent(), "{@number}")
 
   // The record drops a region before its files go, so that it never lists one that isn't whole.
   @record.regions.retain(loaded => not changes.remove.has(loaded))
   @save_state(:changing)
   @erase_unlisted()
   for region in changes.load {
-    invariant last Record.save(saved, _) returned _ and saved.state is :changing
+    invariant last Record.save(saved, _, _) returned _ and saved.state is :changing
     invariant any Sandbox.erase_unlisted(swept) returned _ {
       swept.record.regions == @record.regions
     }
@@ -167,10 +215,10 @@ fn Sandbox.load(edit self, region: Region, output: Output) {
   claim not @is_trusted
 
   // A region is only recorded once its command has succeeded, and its manifest has been saved.
-  claim before Record.save(_, _) {
+  claim before Record.save(_, _, _) {
     last processes.run returned ending
       and ending.exit_code == 0
-      and io.save((old @layout).manifest(old @number, region.name)) returned _
+      and io.Folder.save(path: "{layout.manifests_name(old @number)}/{region.name}") returned _
   }
 
   @is_trusted = false
@@ -187,11 +235,13 @@ fn Sandbox.load(edit self, region: Region, output: Output) {
     linger: forever,
   }
 
-  exit_code = processes.run(launch, @layout.processes_lock(@number)).exit_code
+  exit_code = @run(launch).exit_code
   if exit_code == 0 {
     manifest = contents.describe(@open(), region.name)
-    io.make_folders(@layout.manifests(@number))
-    io.save(@layout.manifest(@number, region.name), bytes.encode(manifest))
+    state_folder = @open_in_pool(@layout.state())
+    manifests = layout.manifests_name(@number)
+    state_folder.make_folders(manifests)
+    state_folder.save("{manifests}/{region.name}", bytes.encode(manifest))
     @record.regions.push(Loaded { name: region.name, load: region.load })
     @save_state(:changing)
   }
@@ -213,9 +263,8 @@ fn Sandbox.verify_loading(edit self) {
 }
 
 fn Sandbox.open(self) -> io.Folder {
-  claim before io.Folder.open_to_edit(path) { path == @layout.sandboxes() }
   claim before io.Folder.subfolder(above, _) {
-    any io.Folder.open_to_edit(_) returned parent { identical(above, parent) }
+    any Sandbox.open_parent(_) returned parent { identical(above, parent) }
   }
 
   claim if succeeds {
@@ -224,7 +273,7 @@ fn Sandbox.open(self) -> io.Folder {
     }
   }
 
-  io.Folder.open_to_edit(@layout.sandboxes()).subfolder("{@number}")
+  @open_parent().subfolder("{@number}")
 }
 
 fn Sandbox.erase_unlisted(self) {
@@ -238,7 +287,18 @@ fn Sandbox.erase_unlisted(self) {
   }
 
   folder = @open()
-  for name in damage.unlisted(folder, @record.regions) { erase(folder, name) }
+  @erase_all(folder, damage.unlisted(folder, @record.regions))
+}
+
+fn Sandbox.erase_all(self, folder: io.Folder, paths: [Text]) {
+  claim before erase(_, _) {
+    Sandbox.confirm returned _ and after erase(_, _) returned _ { Sandbox.confirm returned _ }
+  }
+
+  for path in paths {
+    @confirm()
+    erase(folder, path)
+  }
 }
 
 // How a sample ended whose borrower is still here, the regions that it will put back, and the files
@@ -249,11 +309,11 @@ pub data Return { ending: Ending, regions: List<Region>, kept: Set<Text> }
 // whole of a damaged region. If the sandbox was lent, the run goes in the history.
 pub fn Sandbox.verify(edit self, back: Return?) -> Damage {
   claim if succeeds {
-    @is_trusted and damage.inspect(@layout, @number, old @record.regions, _) returned result
+    @is_trusted and damage.inspect(@layout, _, @number, old @record.regions, _) returned result
   }
 
   // Only the files that this borrower kept are excused.
-  claim before damage.inspect(_, _, _, kept) {
+  claim before damage.inspect(_, _, _, _, kept) {
     if back is some(given) { kept == given.kept } else { kept.is_empty() }
   }
 
@@ -276,13 +336,11 @@ pub fn Sandbox.verify(edit self, back: Return?) -> Damage {
     }
   }
 
-  claim if succeeds {
-    last Record.save(@record, @layout.record(@number)) returned _
-  }
+  claim if succeeds { last Record.save(@record, _, @number) returned _ }
 
   // The mess that was found is put down to the run that the sandbox was lent to.
-  claim before Entry.append_to(entry, file) {
-    file == (old @layout).history()
+  claim before Sandbox.note(noting, entry) {
+    noting.layout == old @layout
       and old @record.state == :lent(entry.run)
       and last damage.inspect returned found
       and entry.mess.added == found.differences.added.size
@@ -294,19 +352,19 @@ pub fn Sandbox.verify(edit self, back: Return?) -> Damage {
   // no reason, since the next borrower can do it. It isn't repeated once it has worked.
   claim before erase(_, _) {
     old @record.state is not :lent(_)
-      or Entry.append_to returned _
-      or any Entry.append_to(_, _) failed e { e.reason is not :canceled }
+      or Sandbox.note returned _
+      or any Sandbox.note(_, _) failed io.Error(e) { e.reason is not :canceled }
   }
 
-  claim if succeeds and old @record.state is :lent(_) { Entry.append_to called }
-  claim before Entry.append_to(_, _) { Entry.append_to never returned _ }
+  claim if succeeds and old @record.state is :lent(_) { Sandbox.note called }
+  claim before Sandbox.note(_, _) { Sandbox.note never returned _ }
 
   // It can't come to be trusted by a check that failed.
   claim if fails { @is_trusted == old @is_trusted }
 
   if @record.state is :clean { @save_state(:changing) }
   started = Clock.monotonic()
-  found = damage.inspect(@layout, @number, @record.regions, back?.kept else Set())
+  found = damage.inspect(@layout, @open_parent(), @number, @record.regions, back?.kept else Set())
   if back is not none { @came_back_messy = not found.differences.is_empty() }
 
   // The run is noted before its mess goes, so that a kill can't clear the sample's name. But the
@@ -314,8 +372,7 @@ pub fn Sandbox.verify(edit self, back: Return?) -> Damage {
   var entry = @history_entry(found, back, Clock.monotonic() - started)
   if entry is some(unsaved) and @try_to_note(unsaved) is none { entry = none }
 
-  folder = @open()
-  for path in found.strays + found.spoiled { erase(folder, path) }
+  @erase_all(@open(), found.strays + found.spoiled)
   if entry is some(unsaved) and @try_to_note(unsaved) is some(e) {
     Log.line("sandpool: this run is missing from the history: {e}")
   }
@@ -343,12 +400,27 @@ fn Sandbox.history_entry(self, found: Damage, back: Return?, took: Duration) -> 
 
 // Returns the reason if the disk refused it.
 fn Sandbox.try_to_note(self, entry: Entry) -> io.Error? {
-  entry.append_to(@layout.history()) catch e {
+  @note(entry) catch io.Error(e) {
     if e.reason is :canceled { fail e }
     return e
   }
 
   none
+}
+
+fn Sandbox.note(self, entry: Entry) {
+  claim before io.open_appender(file, _, _, _) { file == @layout.history() }
+  claim before Entry.append_to(_, _) {
+    after io.open_appender(_, _, _, _) returned _ { Sandbox.confirm returned _ }
+  }
+
+  claim if succeeds { Entry.append_to(entry, _) returned _ }
+  claim Entry.append_to.calls.size <= 1
+
+  // It may have had to wait for its turn.
+  var history = io.open_appender(@layout.history())
+  @confirm()
+  entry.append_to(edit history)
 }
 
 pub data Sample {
@@ -366,21 +438,24 @@ pub fn Sandbox.lend(edit self, run: Run, sample: Sample) -> Ending {
   claim not @is_trusted
 
   // However this process dies, the next borrower can tell that a sample has been here.
-  claim before processes.run(_, _) {
-    last Record.save(saved, file) returned _
+  claim before processes.run(_, _, _) {
+    last Record.save(saved, _, number) returned _
       and saved.state == :lent(run)
-      and file == (old @layout).record(old @number)
+      and number == old @number
   }
 
   // It runs in this sandbox, and its processes hold this sandbox's lock.
-  claim before processes.run(launch, lock) {
+  claim before processes.run(launch, locks, lock_name) {
     launch.folder == (old @layout).sandbox(old @number)
-      and lock == (old @layout).processes_lock(old @number)
+      and (any Sandbox.open_in_pool(_, path) returned opened {
+        path == (old @layout).state() and identical(opened, locks)
+      })
+      and lock_name == layout.processes_lock_name(old @number)
   }
 
   // It runs just once, under its limit, and the ending is its own.
   claim processes.run.calls.size <= 1
-  claim before processes.run(launch, _) { launch.limit == sample.limit }
+  claim before processes.run(launch, _, _) { launch.limit == sample.limit }
   claim if succeeds { last processes.run returned result }
 
   @is_trusted = false
@@ -404,7 +479,11 @@ pub fn Sandbox.lend(edit self, run: Run, sample: Sample) -> Ending {
     limit: sample.limit,
   }
 
-  processes.run(launch, @layout.processes_lock(@number))
+  @run(launch)
+}
+
+fn Sandbox.run(self, launch: Launch) -> Ending {
+  processes.run(launch, @open_in_pool(@layout.state()), layout.processes_lock_name(@number))
 }
 
 fn Sample.full_program(self) -> Text {
@@ -419,10 +498,10 @@ fn Sandbox.pool_variable(self) -> exec.Variable {
 // After this, the next borrower takes the contents on trust, so they have to be on the disk first.
 pub fn Sandbox.mark_clean(edit self) {
   proved require @is_trusted
-  claim before Record.save(saved, file) {
+  claim before Record.save(saved, _, number) {
     io.sync_tree((old @layout).sandbox(old @number)) returned _
       and saved.regions == old @record.regions
-      and file == (old @layout).record(old @number)
+      and number == old @number
   }
 
   io.sync_tree(@layout.sandbox(@number))
@@ -431,7 +510,12 @@ pub fn Sandbox.mark_clean(edit self) {
 
 fn Sandbox.save_state(edit self, state: State) {
   proved require @is_trusted or state is not :clean
+  claim before Record.save(_, folder, _) {
+    any Sandbox.open_in_pool(_, path) returned opened {
+      path == (old @layout).state() and identical(folder, opened)
+    }
+  }
 
   @record.state = state
-  @record.save(@layout.record(@number))
+  @record.save(@open_in_pool(@layout.state()), @number)
 }

@@ -10,7 +10,7 @@ fn new_layout() -> Layout {
 
 fn attempt(layout: Layout, number: Int) -> Attempt {
   var census = Census.new()
-  Sandbox.try_lock(layout, number, edit census)
+  Sandbox.try_lock(layout, Identity.of(io.Folder.open_to_read(layout.top)), number, edit census)
 }
 
 test "a sandbox has one holder at a time" {

@@ -7,6 +7,7 @@ import unix
 import ./board { Change, Stage }
 import ./config { BadFile, Region }
 import ./crew { Crew }
+import ./identity { Lost }
 import ./listing { Listed }
 import ./logs { Logs }
 import ./order { Waiting }
@@ -43,7 +44,7 @@ type Suite {
 }
 
 // Returns the exit code.
-pub fn run(pool: Pool, request: Request) -> u8 {
+pub fn run(take pool: Pool, request: Request) -> u8 {
   var suite = Suite.prepare(pool, request)
   suite.play()
   if tasks.is_canceled() { suite.stop() }
@@ -55,7 +56,7 @@ pub fn run(pool: Pool, request: Request) -> u8 {
 }
 
 // Checks all that can be checked before anything runs.
-fn Suite.prepare(pool: Pool, request: Request) -> Suite {
+fn Suite.prepare(take pool: Pool, request: Request) -> Suite {
   listed = listing.parse(io.read(request.file)) catch json.Error(cause) {
     fail BadFile { file: request.file.display(), cause }
   }
@@ -108,8 +109,16 @@ fn Suite.start_next(edit self) {
     if @stages[at] is :waiting { waiting.push(Waiting { at, wanted: sample.wanted }) }
   }
 
-  first = waiting.first() else return
-  free = @survey() catch e { return @give_up(first.at, "{e}") }
+  if waiting.is_empty() { return }
+  free = @survey() catch e {
+    // Other trouble may pass, so it only costs one sample.
+    for sample in waiting[..if e is Lost(_) { waiting.size } else { 1 }] {
+      @give_up(sample.at, "{e}")
+    }
+
+    return
+  }
+
   chosen = order.next(waiting, free, @pool.config.regions) else return
 
   // A signal only arrives at a wait, and the survey may have had none.
@@ -165,6 +174,7 @@ fn Suite.start(edit self, at: Size) {
 
   sample = @samples[at].listed
   job = Job {
+    pool: @pool.identity,
     config: @pool.config,
     suite_pid: Process.pid(),
     suite_folder: @full_folder,

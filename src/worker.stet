@@ -12,6 +12,7 @@ import tasks
 import time
 import ./board { Notice }
 import ./config { Config }
+import ./identity { Identity }
 import ./keeping { Wishes }
 import ./listing { Listed }
 import ./loan { Request }
@@ -25,6 +26,7 @@ import ./sandbox { Sample, Sandbox }
 pub fn arguments(logs: Path) -> List<Text> { ["suite-worker", "--logs", exec.path_argument(logs)] }
 
 pub data Job {
+  pool: Identity,
   config: Config,
   suite_pid: Int,
   suite_folder: Text,
@@ -42,7 +44,8 @@ pub fn work(top: Path, logs: Path) -> u8 {
   if not suite.next_line(edit lines) { fail Interrupted {} }
 
   job = json.decode<Job>(lines.line())
-  last_notice = attempt(Pool.of(top, job.config, job.suite_pid), job.request(logs), suite)
+  opened = Pool.of_suite(top, job.pool, job.config, job.suite_pid)
+  last_notice = attempt(opened, job.request(logs), suite)
   as_cleanup(() => tell(suite, last_notice))
   0
 }
