@@ -1,7 +1,9 @@
-// Pools that are replaced while they're in use, on a simulated machine.
+// Pools that are replaced or lose their records while they're in use, on a simulated machine.
 import io
 import sim
-import server/scenarios { main_host, read_file, run_command, start_command, wait, write_file }
+import server/scenarios {
+  CommandResult, main_host, read_file, run_command, start_command, wait, write_file,
+}
 import ./main
 import ./world { pool_json }
 
@@ -155,6 +157,30 @@ test "whenever its pool is replaced, a suite neither changes nor keeps from what
       if line.strip_suffix(": error") is some(name) {
         expect (read_file("logs/{name}.log") else "").contains("sandpool: ")
       }
+    }
+  })
+}
+
+const forgotten = "sandpool: records have been removed from the pool at pool\n"
+
+test "a sandbox whose record is gone is busy while a process works in it" with scenarios {
+  with_two_pools(() => {
+    first = start_command("run -r alps sample write=out sleep=30")
+    wait(10s)
+    world.enter(9000, "a/sandboxes/1")
+    shell("remove=a/state")
+    expect run_command("run --wait 1s -r oslo sample show") == CommandResult {
+      exit_code: 124,
+      stderr: "sandpool: sandbox 1 is held by process 9000\nsandpool: no sandbox is free\n",
+    }
+
+    expect first.wait_for_exit(1m) == 125 and first.stderr() == forgotten
+    expect read_file("a/sandboxes/1/out") == "junk" and read_file("a/history.jsonl") is none
+
+    world.end_process(9000)
+    expect run_command("run -r oslo sample show") == CommandResult {
+      stdout: world.pristine(["oslo"]),
+      stderr: "sandpool: verifying sandbox 1, which wasn't left clean\n",
     }
   })
 }
