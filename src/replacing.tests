@@ -2,7 +2,7 @@
 import io
 import sim
 import server/scenarios {
-  CommandResult, main_host, read_file, run_command, start_command, wait, write_file,
+  CommandResult, becomes_true, main_host, read_file, run_command, start_command, wait, write_file,
 }
 import ./main
 import ./world { pool_json }
@@ -182,5 +182,64 @@ test "a sandbox whose record is gone is busy while a process works in it" with s
       stdout: world.pristine(["oslo"]),
       stderr: "sandpool: verifying sandbox 1, which wasn't left clean\n",
     }
+  })
+}
+
+const borrower_lock = "remove=a/state/1.borrower.lock"
+const both_locks = "{borrower_lock} remove=a/state/1.processes.lock"
+
+table Removal      | steps: Str {
+  whole_folder     | "remove=a/state"
+  record           | "remove=a/state/1.json"
+  locks            | both_locks
+  record_and_locks | "remove=a/state/1.json {both_locks}"
+}
+
+test "whichever records a run loses, it leaves its sandbox to be verified" with scenarios {
+  removal = each(Removal.all)
+  with_two_pools(() => {
+    first = start_command("run -r alps sample write=out sleep=30")
+    wait(10s)
+    world.enter(9000, "a/sandboxes/1/alps")
+    shell(removal.steps)
+    expect run_command("run --wait 1s sample").exit_code == 124
+    expect first.wait_for_exit(1m) == 125 and first.stderr() == forgotten
+    expect run_command("verify").stdout == "sandbox 1: busy\n"
+    expect read_file("a/sandboxes/1/out") == "junk" and read_file("a/history.jsonl") is none
+
+    world.end_process(9000)
+    expect run_command("status").stdout.contains("abandoned")
+    expect run_command("run -r alps sample show").stdout == world.pristine(["alps"])
+  })
+}
+
+const most_to_give_back = 900
+
+test "whenever it loses them, it neither keeps from nor cleans the next borrower's sandbox"
+    with scenarios {
+  set_time_limit(600s)
+  operation = each(1..=most_to_give_back)
+  removal = each(Removal.whole_folder, Removal.record_and_locks)
+  with_two_pools(() => {
+    write_suite("old", "put=route.txt:old put=alps/index:old sleep=10")
+    suite = start_command("suite old.json")
+    wait(11s)
+    (_, rival) = sim.pause_at_file_operation(
+      operation,
+      1m,
+      () => becomes_true(1m, () => suite.stderr() != ""),
+      _ => {
+        shell(removal.steps)
+        started = start_command("run -r alps sample put=route.txt:new sleep=20 show")
+        wait(2.5s)
+        started
+      },
+    )
+
+    expect rival is none or operation < most_to_give_back
+    next = rival else return
+    expect next.wait_for_exit(2m) == 0
+    expect next.stdout() == "{world.pristine(["alps"])}route.txt new\n"
+    expect read_file("logs/old.kept/route.txt") != "new"
   })
 }
