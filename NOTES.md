@@ -3,6 +3,7 @@
 ## Open questions about the spec
 The spec is a short brief. These are the readings that the program follows.
 
+- **Does a suite go on once records have been removed?** Not if the whole state folder was removed or replaced. Then the samples that haven't started get `error`, as when the pool is replaced. If only files in it were removed, just the runs that lost theirs get `error`.
 - **Who declares a preparation cost, and how is a region loaded?** The pool's owner gives each region a shell command and two costs, for loading it and for removing it. A sandbox's cost for a run is the sum over what differs.
 - **Should a run end while children of its sample live on?** It waits for them, since the sandbox can't be checked before they're gone. It kills them only if asked to, or if the run itself is stopped or killed.
 - **Is an abandoned sandbox free?** Yes, once its borrower's processes are gone. It competes by what it's recorded to hold. If it wins, it's verified, and the choice is made again with what it really holds.
@@ -39,6 +40,8 @@ The spec is a short brief. These are the readings that the program follows.
 - A loader that makes a hard link to another region's file has damaged that region, if the file was loaded with one name.
 - What a sample writes outside its sandbox, even in `..`, is neither removed nor reported.
 - Strays are just removed. If anything that was loaded is changed or missing, its whole region is reloaded on return. In an abandoned sandbox it's dropped until a run needs it.
+- A sandbox that has a folder but no record shows as `being prepared` while it's busy, and then as `abandoned`. It's emptied when it's verified, so files that were put there by hand before its first use are erased.
+- sandpool holds an flock on a sandbox's folder while it erases there, and waits for anyone else's.
 - A sandbox that was left clean is trusted if it still has its regions' folders and nothing else. Deeper changes that were made by hand are found by `verify` or after the next load, or else blamed on the next sample.
 - A sandbox that can't be repaired, as when something is mounted in it, is passed over with a warning. The run fails if they all are. Trouble that first shows while a sandbox is being prepared, such as a mount deep in an idle one, fails that run. So does a lock or a record that can't be opened.
 - If a load fails, the sample doesn't run, and the attempt isn't in the report. If a repair fails, there's a warning, and the sample's exit code stands.

@@ -19,8 +19,7 @@ fn sandbox_with(paths: [Str]) -> io.Folder {
 }
 
 fn keep(paths: List<Text>) {
-  io.make_folders(places.state())
-  pool = Identity.of(io.Folder.open_to_read(places.top))
+  pool = Identity.of(io.Folder.open_to_read(places.top), io.Folder.open_or_create(places.state()))
   var census = Census.new()
   :free(borrowed) = Sandbox.try_lock(places, pool, 1, edit census) else panic("nobody has it")
   _ = keep_files(borrowed, Wishes { sample: "a", paths, logs: "logs" })

@@ -30,7 +30,9 @@ pub fn Pool.open(top: Path) -> Pool {
   }
 
   if not folder.exists("state") { folder.make_folders("state") }
-  Pool { layout, identity: Identity.of(folder), config: declared, suite_pid: none, held: [folder] }
+  state = io.Folder.open_to_read(layout.state())
+  identity = Identity.of(folder, state)
+  Pool { layout, identity, config: declared, suite_pid: none, held: [folder, state] }
 }
 
 // For a worker, whose suite has the pool open.
@@ -61,7 +63,7 @@ pub fn Pool.look(self, patience: Duration = forever) -> List<Sighting> {
       :busy(holders) => Sighting {
         number,
         is_free: false,
-        record: record.read(@layout.record(number)),
+        record: record.read(@layout, number),
         holders,
       }
     })

@@ -2,7 +2,7 @@
 import io
 import json { Json }
 import ./history { Run }
-import ./layout
+import ./layout { Layout }
 import ./plan { Loaded }
 
 // A state other than `clean` is saved before the contents can change. So whoever locks a sandbox
@@ -13,18 +13,25 @@ pub data Record { state: State, regions: List<Loaded> }
 
 pub Record is Json { is_saved = true }
 
-// All that a sandbox holds can be loaded again, so a damaged record just vouches for nothing.
-pub fn read(file: Path) -> Record {
-  claim before io.read(path, _) { path == file }
+// All that a sandbox holds can be loaded again, so a lost or damaged record just vouches for
+// nothing.
+pub fn read(layout: Layout, number: Int) -> Record {
+  claim before io.read(path, _) { path == layout.record(number) }
 
-  // It's only clean if the file says so, or if there's no file and so no region to trust.
+  // It's only clean if the file says so, or if there's neither a file nor a sandbox yet.
   claim if succeeds and result.state is :clean {
     (last io.read returned saved and json.decode_saved<Record>(saved) returned result)
-      or (result.regions.is_empty() and any io.read(_, _) failed e { e.reason is :missing })
+      or (result.regions.is_empty()
+        and io.exists(layout.sandbox(number)) returned false
+        and any io.read(_, _) failed e { e.reason is :missing })
   }
 
+  file = layout.record(number)
   saved = io.read(file) catch io.Error { reason: :missing, .. } {
-    return Record { state: :clean, regions: [] }
+    return Record {
+      state: if io.exists(layout.sandbox(number)) { :changing } else { :clean },
+      regions: [],
+    }
   }
 
   json.decode_saved<Record>(saved) catch json.Error(e) {

@@ -125,7 +125,7 @@ fn contents_of(top: Str) -> List<Text> {
   })
 }
 
-const most_operations = 1000
+const most_operations = 1400
 
 test "whenever its pool is replaced, a suite neither changes nor keeps from what's there now"
     with scenarios {
@@ -230,7 +230,7 @@ test "whenever it loses them, it neither keeps from nor cleans the next borrower
       () => becomes_true(1m, () => suite.stderr() != ""),
       _ => {
         shell(removal.steps)
-        started = start_command("run -r alps sample put=route.txt:new sleep=20 show")
+        started = start_command("run -r alps sample put=route.txt:new sleep=4 show")
         wait(2.5s)
         started
       },

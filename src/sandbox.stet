@@ -2,6 +2,7 @@
 // so none is ever stale.
 import bytes
 import exec
+import file_details
 import io
 import unix
 import ./config { Region }
@@ -22,6 +23,7 @@ pub unique type Sandbox {
   lock: io.Lock,
   pub readonly number: Int,
   pub readonly record: Record,
+  has_saved_record: Bool = false,
   // Whether the contents are known to be what the record lists.
   pub readonly is_trusted: Bool,
   // Known once it has been inspected on return, even if the repair then fails.
@@ -40,8 +42,9 @@ pub fn Sandbox.try_lock(
   edit census: Census,
 ) -> Attempt {
   // The record is this sandbox's own, and is read only once both of its locks have been taken.
-  claim before record.read(file) {
-    file == layout.record(number)
+  claim before record.read(places, at) {
+    places == layout
+      and at == number
       and io.lock(layout.borrower_lock(number)) returned _
       and io.lock(layout.processes_lock(number)) returned _
   }
@@ -86,7 +89,7 @@ pub fn Sandbox.try_lock(
   _processes =
     lock_if_free(layout.processes_lock(number)) else return :busy(census.working_in(layout, number))
 
-  saved = record.read(layout.record(number))
+  saved = record.read(layout, number)
   if saved.state is not :clean {
     pids = census.working_in(layout, number)
     if not pids.is_empty() { return :busy(pids) }
@@ -100,11 +103,16 @@ fn lock_if_free(path: Path) -> io.Lock? {
   io.lock(path, 0s) catch io.Error { reason: :busy, .. } { none }
 }
 
-// Fails with Lost unless the sandbox's paths still lead to the one that was locked.
+// Fails with Lost unless the sandbox's paths still lead to the one that was locked, and its lock
+// and record are still there to keep others out.
 pub fn Sandbox.confirm(self) {
   claim if succeeds { Identity.confirm(@pool, @layout) returned _ }
 
   @pool.confirm(@layout)
+  held = file_details.metadata_of(@lock.file)
+  has_lock = file_details.metadata(@layout.borrower_lock(@number), true)?.is_same_file(held) == true
+  has_lost_record = @has_saved_record and not io.exists(@layout.record(@number))
+  if has_lost_record or not has_lock { fail Lost.records(@layout.top.display()) }
 }
 
 // For after a failure, which losing the sandbox would explain.
@@ -295,6 +303,8 @@ fn Sandbox.erase_all(self, folder: io.Folder, paths: [Text]) {
     Sandbox.confirm returned _ and after erase(_, _) returned _ { Sandbox.confirm returned _ }
   }
 
+  // If the records are removed just after a check, the next borrower waits here as it verifies.
+  _cleaning = folder.lock()
   for path in paths {
     @confirm()
     erase(folder, path)
@@ -518,4 +528,5 @@ fn Sandbox.save_state(edit self, state: State) {
 
   @record.state = state
   @record.save(@open_in_pool(@layout.state()), @number)
+  @has_saved_record = true
 }

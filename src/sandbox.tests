@@ -10,7 +10,8 @@ fn new_layout() -> Layout {
 
 fn attempt(layout: Layout, number: Int) -> Attempt {
   var census = Census.new()
-  Sandbox.try_lock(layout, Identity.of(io.Folder.open_to_read(layout.top)), number, edit census)
+  pool = Identity.of(io.Folder.open_to_read(layout.top), io.Folder.open_to_read(layout.state()))
+  Sandbox.try_lock(layout, pool, number, edit census)
 }
 
 test "a sandbox has one holder at a time" {

@@ -515,7 +515,7 @@ test "a power cut after the result neither loses a kept file nor brings one back
 
 test "a sample that's stopped before its files are kept is unfinished" with scenarios {
   set_time_limit(300s)
-  operation = each(1..=320)
+  operation = each(1..=480)
   with_sandboxes(1, () => {
     write_suite_that_keeps()
     suite = start_command("suite suite.json")
@@ -526,7 +526,7 @@ test "a sample that's stopped before its files are kept is unfinished" with scen
       _ => suite.signal(:term),
     )
 
-    expect code == 0 or operation < 320  // The last try comes after the suite has ended.
+    expect code == 0 or operation < 480  // The last try comes after the suite has ended.
     expect not (log_of("a") else "").contains("couldn't keep out/map")
     expect not suite.stdout().contains("mess") and not suite.stdout().contains("error")
     expect_kept_or_explained(suite.stdout(), ["out/map", "gone"])

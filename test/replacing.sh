@@ -1,5 +1,5 @@
 #!/bin/sh
-# Real pools that are replaced while they're in use.
+# Real pools that are replaced or lose their records while they're in use.
 set -e
 . "$(dirname "$0")/common.sh"
 export HERE="$PWD"
@@ -63,3 +63,36 @@ ln -s "$HERE/a/2027.jsonl" a/history.jsonl
 expect_exit 0 sandpool run -r alps touch stray
 expect_lines err 'sandpool: repairing a mess: 1 added, 0 changed, 0 missing'
 expect_text a/2027.jsonl stray
+
+for removal in 'rm -r a/state' 'rm -r a/state; mkdir a/state' 'rm -r a/state/*' 'rm a/state/1.json'; do
+  echo "a sample keeps its sandbox to itself after: $removal"
+  two_pools
+  rm -f go ready
+  "$PROGRAM" run -r alps sh -c 'touch mine "$HERE/ready"
+    for _ in $(seq 600); do [ -e "$HERE/go" ] && break; sleep 0.1; done
+    cat alps/tiles mine' > first.out 2> first.err &
+  first=$!
+  eventually test -e ready
+  sh -c "$removal"
+  expect_exit 124 sandpool run --wait 1s -r oslo ls
+  touch go
+  expect_exit 125 wait "$first"
+  expect_lines first.out peaks
+  expect_lines first.err 'sandpool: records have been removed from the pool at pool'
+  [ -e a/sandboxes/1/mine ] && [ ! -s a/history.jsonl ] || fail "it was cleaned or recorded"
+  expect_exit 0 sandpool run --wait 30s -r oslo ls
+  expect_lines out oslo
+  expect_text err 'verifying sandbox 1'
+done
+
+echo "a suite whose state folder is made afresh keeps nothing, and starts no more"
+two_pools
+write_suite <<'END'
+old  | | | echo old > route.txt; rm -r "$SANDPOOL/state"; mkdir "$SANDPOOL/state"
+next | | | true
+END
+sed -i 's/"name": "old"/&, "keep": ["route.txt"]/' suite.json
+expect_exit 1 sandpool suite suite.json
+expect_lines out 'old: error' 'next: error' '0 of 2 passed'
+for name in old next; do expect_text "logs/$name.log" 'records have been removed'; done
+[ ! -e logs/old.kept ] || fail "a file was kept"
