@@ -72,12 +72,13 @@ const own_failure: u8 = 125
 // A new command can't erase files or start a program without going through the functions that have
 // claims about when they may.
 claim never uses erasing.erase except [Sandbox.verify, Sandbox.erase_unlisted]
+claim never uses erasing.erase except [Sandbox.erase_all]
 claim never uses io.Folder.remove_tree except [erasing.erase]
 claim never uses io.remove_tree
 
 // Nor can it change a pool just by a path, which may have come to lead to another.
 claim never uses io.save
-claim never uses io.append_lines except [Logs.add]
+claim never uses io.open_appender except [Sandbox.note, Logs.add]
 claim never uses io.make_folders except [Logs.reserve, keeping.keep_file, keeping.remove_earlier]
 
 claim never uses io.Folder.open_to_edit except [

@@ -105,7 +105,7 @@ pub fn Pool.borrow<E>(
   wait: Duration,
   passed_over: fn(Int) fails E,
 ) -> Sandbox {
-  claim if succeeds { result.is_trusted }
+  claim if succeeds { result.is_trusted and result.layout == @layout }
 
   // It's the winner of a survey of the whole pool, apart from those that couldn't be repaired.
   claim if succeeds {
@@ -220,6 +220,7 @@ fn Pool.lock_cheapest(
 
   claim if succeeds and result is some(chosen) {
     1 <= chosen.number <= @config.sandboxes
+      and chosen.layout == @layout
       and any Sandbox.try_lock(_, _, _, _) returned :free(free) { identical(free, chosen) }
   }
 

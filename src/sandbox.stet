@@ -107,6 +107,7 @@ fn lock_if_free(path: Path) -> io.Lock? {
 // and record are still there to keep others out.
 pub fn Sandbox.confirm(self) {
   claim if succeeds { Identity.confirm(@pool, @layout) returned _ }
+  claim if succeeds and @has_saved_record { io.exists(@layout.record(@number)) returned true }
 
   @pool.confirm(@layout)
   held = file_details.metadata_of(@lock.file)
@@ -163,6 +164,7 @@ LoadFailed is Shown {
 pub fn Sandbox.prepare(edit self, changes: Plan, output: Output) {
   proved require @is_trusted
   claim if succeeds { @is_trusted }
+  claim @layout == old @layout
   claim if succeeds {
     after processes.run(_, _, _) returned _ { Sandbox.verify returned _ }
   }
@@ -221,12 +223,20 @@ pub fn Sandbox.prepare(edit self, changes: Plan, output: Output) {
 
 fn Sandbox.load(edit self, region: Region, output: Output) {
   claim not @is_trusted
+  claim if succeeds {
+    @record.regions == old @record.regions + [Loaded { name: region.name, load: region.load }]
+  }
 
   // A region is only recorded once its command has succeeded, and its manifest has been saved.
   claim before Record.save(_, _, _) {
     last processes.run returned ending
       and ending.exit_code == 0
-      and io.Folder.save(path: "{layout.manifests_name(old @number)}/{region.name}") returned _
+      and any io.Folder.save(saved_in, name, _, _, _) returned _ {
+        name == "{layout.manifests_name(old @number)}/{region.name}"
+          and any Sandbox.open_in_pool(_, path) returned opened {
+            path == (old @layout).state() and identical(opened, saved_in)
+          }
+      }
   }
 
   @is_trusted = false
@@ -320,6 +330,10 @@ pub data Return { ending: Ending, regions: List<Region>, kept: Set<Text> }
 pub fn Sandbox.verify(edit self, back: Return?) -> Damage {
   claim if succeeds {
     @is_trusted and damage.inspect(@layout, _, @number, old @record.regions, _) returned result
+  }
+
+  claim before damage.inspect(_, parent, _, _, _) {
+    any Sandbox.open_parent(_) returned opened { identical(parent, opened) }
   }
 
   // Only the files that this borrower kept are excused.
