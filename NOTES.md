@@ -42,9 +42,9 @@ The spec is a short brief. These are the readings that the program follows.
 - Strays are just removed. If anything that was loaded is changed or missing, its whole region is reloaded on return. In an abandoned sandbox it's dropped until a run needs it.
 - A sandbox that has a folder but no record shows as `being prepared` while it's busy, and then as `abandoned`. It's emptied when it's verified, so files that were put there by hand before its first use are erased.
 - sandpool holds an flock on a sandbox's folder while it erases there, and waits for anyone else's.
-- A sandbox that was left clean is trusted if it still has its regions' folders and nothing else. Deeper changes that were made by hand are found by `verify` or after the next load, or else blamed on the next sample.
+- A sandbox that was left clean is trusted if it still has its regions' folders and nothing else. Deeper changes that were made by hand are found by `verify` or after the next load, or else blamed on the next sample. The same goes for an edit through a symbolic link that a sample left outside, and for a write from another sandbox.
 - A sandbox that can't be repaired, as when something is mounted in it, is passed over with a warning. The run fails if they all are. Trouble that first shows while a sandbox is being prepared, such as a mount deep in an idle one, fails that run. So does a lock or a record that can't be opened.
-- If a load fails, the sample doesn't run, and the attempt isn't in the report. If a repair fails, there's a warning, and the sample's exit code stands.
+- If a load fails, the sample doesn't run, and the attempt isn't in the report. If a repair fails, there's a warning, and the sample's exit code stands, unless the run has lost its pool or its records.
 - After any loading, the whole sandbox is verified. Strays are removed with a warning. If another region is found damaged, it's dropped, and the load counts as failed.
 - A loader prints to standard error. Its leftover processes are waited for, whatever `--linger` says.
 - SIGINT, SIGTERM, SIGHUP or SIGQUIT sends the sample SIGTERM, and SIGKILL 3 seconds later. Killing sandpool kills the sample's processes. Either way the sandbox is abandoned, and the run is in the report once it has been verified.
@@ -53,6 +53,9 @@ The spec is a short brief. These are the readings that the program follows.
 - Linux can't name a working folder whose path is over 4,095 bytes. Such a process holds each dead borrower's sandbox that has a folder so deep, or one that can't be read.
 - A process that `--linger` can't kill, as under sudo, is waited for.
 - sandpool adopts the orphans of a job that it inherited from its shell, and spares them. But if a run is stopped or killed, or leaves processes, one that was orphaned in its last moments is taken for the sample's.
+- A sample doesn't get the caller's variables whose names start with `STET_`.
+- No sample can start under a very low limit on open files, such as 64, since it inherits its lock as descriptor 100.
+- The whole pool can be a link, but nothing in it can lead outside. If history.jsonl does, no run is recorded, and if sandboxes does, no sample runs. The message then says to edit package.stet.
 - A relative folder in PATH is searched from the sandbox.
 - Outside a suite, a sample gets sandpool's standard input, unless that's a terminal. One that reads from the terminal itself is killed.
 - A run counts as leaving processes if `--linger` stopped them, or if they outlived the sample by more than about half a second.
@@ -70,13 +73,19 @@ The spec is a short brief. These are the readings that the program follows.
 - A log is replaced when its sample is chosen, or when there's first something to say in it. So a suite that's stopped may leave the earlier logs of samples that it never reached.
 - A sample whose log can't be opened gets `error`, with the reason on standard error. One whose worker is killed, or stopped while the suite isn't, gets `error` too, with the reason in its log.
 - A sample that ended before its suite was stopped has a result if its sandbox had been inspected, even if the repair was cut short. `unfinished` is only printed at the end.
+- A sample whose sandbox couldn't be inspected, as after a disk error, gets its result without `, mess`, and only its log shows the trouble. The report later counts the run as abandoned.
+- If a sample's output doesn't end in a newline, sandpool's next message joins that line.
 - A `keep` entry may have `.` parts and doubled slashes, which are ignored.
 - Only a regular file is kept, and no symbolic link is followed, in the sandbox or below the logs folder. The copy has the file's permissions, less the umask, and its owner can always read it.
 - Keeping removes nothing but the earlier file at each PATH. So one that's no longer in `keep` stays, and a folder where a file should go, or a file where a folder should, means that it can't be kept.
 - A loaded file that a sample changes and keeps isn't a mess. But its region is still reloaded, which counts against the time saved and gives the sample a row in the report.
 - A file in `keep` that couldn't be kept is a mess, and is erased. So is a new folder that's empty, even if it was made for one. If a run is abandoned, all that it left counts, even what had been kept already.
 - Nothing in NAME.kept is touched until the sample's processes have ended, so an `error` or `unfinished` sample may leave last night's files there.
-- A new folder that holds anything besides kept files counts as one added path, as any new folder does.
+- If NAME.kept is a link, or has a read-only folder, a file can't be kept there, and last night's stays. Only the log says so.
+- A suite that's stopped, or loses its pool, while it's keeping a file has already removed last night's, so neither is left.
+- A sparse file's copy takes its full size on the disk.
+- A kept file that's a hard link to a loaded one gives that a second name, so it's a mess and costs a reload.
+- A new folder that holds anything besides kept files counts as one added path, as any new folder does. So does one that its owner can't list.
 - If the logs' disk is full, a sample's log may have no room to say that a file couldn't be kept. The earlier file is still removed.
 - Output that a log has no room for is dropped, and the sample's result stands. The log then says so, if there's room for that.
 - A log doesn't get what a service writes to a sample's output after the sample's own processes have ended.

@@ -1,4 +1,5 @@
 # Reviews
+These describe the program as it was then. The second review's bug has since been fixed, and so have the first's points 5, 6 and 8. The owner has decided that the other points stay as limits, which README.md and NOTES.md give.
 
 ## 2027-01-07, second review, at ffcc6da
 **One bug was found.**
