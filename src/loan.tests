@@ -44,15 +44,20 @@ fn try_messy_run(only: [sim.FaultKind] = sim.FaultKind.all, except: [sim.FaultKi
   })
 }
 
-// One search tries only about a thousand faults, so these two share the kinds between them.
+// One search tries only about a thousand faults, so these three share the kinds between them.
 test "whatever error a messy run meets, the next sample finds just its regions" with scenarios {
   set_time_limit(300s)
   try_messy_run(only: [:error])
 }
 
+test "whenever a messy run is killed, the next sample finds just its regions" with scenarios {
+  set_time_limit(300s)
+  try_messy_run(only: [:crash])
+}
+
 test "whatever else befalls a messy run, the next sample finds just its regions" with scenarios {
   set_time_limit(300s)
-  try_messy_run(except: [:error])
+  try_messy_run(except: [:error, :crash])
 }
 
 // The mess is synced, so that a power cut can't clear it up.

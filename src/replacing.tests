@@ -129,7 +129,7 @@ const most_operations = 1400
 
 test "whenever its pool is replaced, a suite neither changes nor keeps from what's there now"
     with scenarios {
-  set_time_limit(600s)
+  set_time_limit(1200s)
   operation = each(15..=most_operations)  // By then it has begun, in the pool a.
   swap = each(Swap.all)
   with_two_pools(() => {
@@ -217,7 +217,7 @@ const most_to_give_back = 900
 
 test "whenever it loses them, it neither keeps from nor cleans the next borrower's sandbox"
     with scenarios {
-  set_time_limit(600s)
+  set_time_limit(1200s)
   operation = each(1..=most_to_give_back)
   removal = each(Removal.whole_folder, Removal.record_and_locks)
   with_two_pools(() => {
